@@ -45,6 +45,12 @@ pub fn Bass.after(self, motion: Motion) -> Bass {
 pub data Sweep { cells: List<Cell>, edges: List<Edge>, threaded: Edge? = none }
 
 pub fn Bass.sweep(self, motion: Motion) -> Sweep {
+  // A sweep takes in the place where the bass ends up.
+  spec end = @after(motion)
+  claim every cell in end.cells() { result.cells.has(cell) }
+  claim result.edges.has(end.waist())
+  claim result.edges.has(end.collar()) or result.threaded == end.collar()
+
   moved = @after(motion)
   match motion {
     :slide(side) if side == @heading => {

@@ -47,6 +47,12 @@ pub fn Street.obstacle_to_neck(self, edge: Edge, open: [Door]) -> Obstacle? {
 }
 
 pub fn Street.obstacle_to(self, sweep: Sweep, open: [Door]) -> Obstacle? {
+  claim if result is none {
+    (every edge in sweep.edges { @obstacle_on(edge, open) is none })
+      and (if sweep.threaded is some(edge) { @obstacle_to_neck(edge, open) is none })
+      and every cell in sweep.cells { @obstacle_in(cell) is none }
+  }
+
   for edge in sweep.edges {
     if @obstacle_on(edge, open) is some(obstacle) { return obstacle }
   }

@@ -1,0 +1,53 @@
+// One try at a level. Its fields can only be changed here, so no handler can break the rules.
+import ./level { Level, Position, is_clear, is_seated }
+import ./moves { Move, Outcome, attempt }
+
+// `past` has the position before each move so far.
+pub type Game {
+  pub readonly level: Level,
+  pub readonly position: Position,
+  pub readonly past: List<Position>,
+}
+  claim is_clear(@level, @position) and is_seated(@level, @position)
+  claim every earlier in @past { is_clear(@level, earlier) and is_seated(@level, earlier) }
+
+pub fn Game.new(take level: Level) -> Game {
+  position = level.start()
+  if not level.allows(position) { panic("this level starts by breaking the rules") }
+  Game { level, position, past: [] }
+}
+
+pub fn Game.moves(self) -> Int { @past.size }
+
+pub fn Game.is_won(self) -> Bool { @level.is_solved(@position) }
+
+// What a move would do, without making it.
+pub fn Game.preview(self, move: Move) -> Outcome { attempt(@level, @position, move) }
+
+pub fn Game.play(edit self, move: Move) -> Outcome {
+  // A move that's made counts once. One that's canceled changes nothing, and isn't counted.
+  claim match result {
+    :done(after, _) => @position == after and @past == old @past + [old @position]
+    else => identical(self, old self)
+  }
+
+  claim identical(@level, old @level)
+
+  outcome = @preview(move)
+  if outcome is :done(after, _) {
+    @past.push(@position)
+    @position = after
+  }
+
+  outcome
+}
+
+pub fn Game.undo(edit self) {
+  claim if (old @past).is_empty() {
+    identical(self, old self)
+  } else {
+    old @past == @past + [@position]
+  }
+
+  if @past.pop() is some(earlier) { @position = earlier }
+}
