@@ -1,0 +1,44 @@
+// The whole scene, from the road up.
+import ../session
+import ./curb { Curb }
+import ./geometry { center, frame, winding }
+import ./instrument { Body, Neck, Silhouette }
+import ./taxi { DoorLeaf, Taxi }
+
+pub view Board() {
+  live street = session.game.level.street
+  live position = session.game.position
+  live area = frame(@street.area)
+
+  <svg
+    class="board"
+    viewBox="{@area.x} {@area.y - 24.0} {@area.width} {@area.height + 32.0}"
+    role="img"
+    aria-label="The cab and the bass, seen from above"
+  >
+    <Curb street={@street}/>
+    <Taxi street={@street} folded={@position.folded}/>
+    for door in @street.cab.doors {
+      <DoorLeaf
+        door={door}
+        street={@street}
+        is_open={@position.open.has(door)}
+        data-door={door.name}
+        on.click={session.play(:swing(door))}
+      />
+    }
+    <CarriedBass/>
+  </svg>
+}
+
+view CarriedBass() {
+  live at = center(session.game.position.bass.middle)
+
+  <g
+    class="bass"
+    style.transform="translate({@at.x}px, {@at.y}px) rotate({winding(session.game)}deg)"
+  >
+    <Body/>
+    <Neck/>
+  </g>
+}

@@ -1,0 +1,46 @@
+// How the grid maps to the drawing, in which each square is 100 units wide.
+import ../rules/game { Game }
+import ../rules/grid { Area, Cell, Edge, Side }
+
+pub const square = 100.0
+
+pub data Point { x: F64, y: F64 }
+
+pub data Frame { x: F64, y: F64, width: F64, height: F64 }
+
+pub fn center(cell: Cell) -> Point { Point { x: F64(cell.x) * square, y: F64(cell.y) * square } }
+
+pub fn midpoint(edge: Edge) -> Point {
+  (a, b) = (center(edge.first), center(edge.second))
+  Point { x: (a.x + b.x) / 2.0, y: (a.y + b.y) / 2.0 }
+}
+
+pub fn frame(area: Area) -> Frame {
+  corner = center(area.from)
+  Frame {
+    x: corner.x - square / 2.0,
+    y: corner.y - square / 2.0,
+    width: F64(area.columns()) * square,
+    height: F64(area.rows()) * square,
+  }
+}
+
+pub fn Frame.right(self) -> F64 { @x + @width }
+
+pub fn Frame.bottom(self) -> F64 { @y + @height }
+
+// Degrees clockwise from north.
+pub fn bearing(side: Side) -> F64 { F64(Int(side)) * 90.0 }
+
+// The bass's bearing, counting every pivot so far. It doesn't wrap at 360, so that the drawing
+// never takes the long way round.
+pub fn winding(game: Game) -> F64 {
+  var heading = game.level.bass.heading, degrees = bearing(heading)
+  for next in game.past.map(position => position.bass.heading) + [game.position.bass.heading] {
+    if next == heading.clockwise { degrees += 90.0 }
+    if next.clockwise == heading { degrees -= 90.0 }
+    heading = next
+  }
+
+  degrees
+}
