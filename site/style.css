@@ -68,3 +68,19 @@ body { background: var(--night); color: var(--cream) }
 .meter dt { color: var(--dim); font-size: 0.62rem; letter-spacing: 0.1em; text-transform: uppercase }
 .meter dd { margin: 0; color: var(--dim); font: 700 1.5rem / 1.1 ui-monospace, "DejaVu Sans Mono", monospace }
 .meter div:first-child dd { color: #ff8a5c; text-shadow: 0 0 9px #ff5a2c99 }
+
+/* Each rider has a color of their own, on the stage and in the list. */
+.who-cleo { --coat: #2fd0b0; --skin: #a9683f; --hair: #33202a }
+.who-otis { --coat: #5b9dff; --skin: #8d5636 }
+.who-hazel { --coat: #b98bff; --skin: #f3cba5; --hair: #23202e; --blink: 1.3s }
+.who-dot { --coat: #ff8cc6; --skin: #d99a6c; --hair: #c8502a; --blink: 2.1s }
+.who-morty { --coat: #a9d44f; --skin: #f0b896; --hair: #6c6470; --blink: 3.4s }
+.who-nana { --coat: #a8dcf5; --skin: #b87a52; --hair: #ecebf2; --blink: 0.6s }
+.who-percy { --coat: #d9d2c0; --skin: #f5d2bb; --hair: #d8a93c; --blink: 4.2s }
+.who-junior { --coat: #ff9440; --skin: #c98a5c; --blink: 2.8s }
+.who-driver { --coat: #4d7a5c; --skin: #d9a273 }
+.who-snare { --coat: #c9cfdf }
+.who-horn { --coat: #3d4a7a }
+.who-charts { --coat: #b5793b }
+.who-cake { --coat: #ffb0c8 }
+.who-cat { --coat: #86b8a2 }

@@ -1,5 +1,6 @@
 import ./gigs { gigs }
 import ./panels/controls { Controls }
+import ./panels/riders { Riders }
 import ./scene/board { Board }
 import ./session
 
@@ -11,6 +12,7 @@ view Page() {
     <Billing/>
     <main class="stage"><Board key={session.gig_index}/></main>
     <Controls/>
+    <Riders/>
   </div>
 }
 

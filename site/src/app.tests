@@ -25,3 +25,23 @@ test "a door shuts by its button, and opens again by a click on the door itself"
   tab.click(css(".door"))
   expect tab.count(css(".door.open")) == 1 and tab.is_visible("Shut door")
 }
+
+test "the list and the stage show where everyone is, and where they'd go" {
+  tab = open_tab("/")
+  expect tab.texts(css(".name small")) == ["seat C", "seat A", "seat E"]
+  expect tab.texts(css(".tag text")) == ["D", "A", "B", "D", "D", "B"]
+  for label in ["Slide right", "Pivot clockwise", "Slide up"] { tab.click(label) }
+  expect tab.texts(css(".name small")) == ["seat D", "seat A", "seat E"]
+  expect tab.texts(css(".riders .who-cleo .sr-only")) == ["seat D (already there)", "seat A"]
+  expect tab.attribute(css(".rider.who-cleo"), "style") == "transform: translate(100px, 100px);"
+}
+
+test "pointing at a rider numbers their choices on the seats" {
+  tab = open_tab("/")
+  expect tab.count(css(".rank")) == 0
+  tab.hover(css(".riders li.who-otis"))
+  expect tab.attribute(css(".rank", text: "1"), "transform") == "translate(100 0)"
+  expect tab.attribute(css(".rank", text: "2"), "transform") == "translate(100 100)"
+  tab.hover(css("h1"))
+  expect tab.count(css(".rank")) == 0
+}

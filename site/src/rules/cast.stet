@@ -1,20 +1,20 @@
 // Everyone and everything that rides in a cab, and the places where they can be.
 import ./grid { Cell }
 
-pub table Who | label: Str | role: Str        | is_bag: Bool {
-  cleo        | "Cleo"     | "saxophone"      | false
-  otis        | "Otis"     | "drums"          | false
-  hazel       | "Hazel"    | "piano"          | false
-  dot         | "Dot"      | "singer"         | false
-  morty       | "Morty"    | "manager"        | false
-  nana        | "Nana"     | "biggest fan"    | false
-  percy       | "Percy"    | "critic"         | false
-  junior      | "Junior"   | "wants to drive" | false
-  snare       | "Snare"    | "snare drum"     | true
-  horn        | "Sax case" | "sax case"       | true
-  charts      | "Charts"   | "case of charts" | true
-  cake        | "Cake"     | "cake"           | true
-  cat         | "Cat"      | "cat carrier"    | true
+pub table Who | label: Str | is_bag: Bool {
+  cleo        | "Cleo"     | false
+  otis        | "Otis"     | false
+  hazel       | "Hazel"    | false
+  dot         | "Dot"      | false
+  morty       | "Morty"    | false
+  nana        | "Nana"     | false
+  percy       | "Percy"    | false
+  junior      | "Junior"   | false
+  snare       | "Snare"    | true
+  horn        | "Sax case" | true
+  charts      | "Charts"   | true
+  cake        | "Cake"     | true
+  cat         | "Cat"      | true
 }
 
 // A bag on a lap goes wherever the lap does.

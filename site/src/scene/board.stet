@@ -1,8 +1,9 @@
 // The whole scene, from the road up.
 import ../session
+import ./crowd { Crowd, Ranking }
 import ./curb { Curb }
 import ./geometry { center, frame, winding }
-import ./instrument { Body, Neck, Silhouette }
+import ./instrument { Body, Neck }
 import ./taxi { DoorLeaf, Taxi }
 
 pub view Board() {
@@ -27,7 +28,9 @@ pub view Board() {
         on.click={session.play(:swing(door))}
       />
     }
+    <Crowd/>
     <CarriedBass/>
+    if session.singled_out is some(index) { <Ranking rider={session.game.level.riders[index]}/> }
   </svg>
 }
 

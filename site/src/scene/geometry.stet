@@ -1,4 +1,5 @@
 // How the grid maps to the drawing, in which each square is 100 units wide.
+import ../rules/cast { Place, Rider }
 import ../rules/game { Game }
 import ../rules/grid { Area, Cell, Edge, Side }
 
@@ -43,4 +44,16 @@ pub fn winding(game: Game) -> F64 {
   }
 
   degrees
+}
+
+// A bag on a lap is drawn to one side of its holder.
+pub fn locate(place: Place, riders: [Rider], places: [Place]) -> Point {
+  match place {
+    :spot(cell) => center(cell)
+    :lap(owner) => {
+      holder = riders.find_where(rider => rider.who == owner) else panic("a lap with no owner")
+      :spot(cell) = places[holder] else panic("a passenger on a lap")
+      Point { x: center(cell).x + 30.0, y: center(cell).y + 9.0 }
+    }
+  }
 }

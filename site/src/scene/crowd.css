@@ -1,0 +1,18 @@
+text { text-anchor: middle; dominant-baseline: central; font-weight: 800 }
+
+.rider { transition: transform 280ms ease-in-out; cursor: help }
+.size { transition: scale 280ms }
+.on-lap .size { scale: 0.58 }
+
+.letter { pointer-events: none }
+.letter rect { fill: #16121b }
+.letter text { fill: var(--cream); font-size: 17px }
+.letter.down { opacity: 0.35 }
+
+.tag rect { fill: var(--cream); stroke: #1b1420; stroke-width: 1.5 }
+.tag circle { fill: var(--coat); stroke: #1b1420; stroke-width: 1.5 }
+
+.rank { pointer-events: none }
+.rank rect { fill: none; stroke: var(--coat); stroke-width: 5 }
+.rank circle { fill: #fff; stroke: var(--coat); stroke-width: 5 }
+.rank text { fill: #1b1420; font-size: 22px }

@@ -1,0 +1,77 @@
+// Everyone in the cab, and the labels that say where they'd go.
+import ../rules/cast { Place, Rider }
+import ../session
+import ./figures { Driver, Figure, SeatMark }
+import ./geometry { center, locate }
+
+pub view Crowd() {
+  live level = session.game.level
+  live wheel = center(@level.street.cab.driver)
+
+  <g class="driver" transform="translate({@wheel.x} {@wheel.y})"><Driver/></g>
+  for index, rider in @level.riders { <Seated index={index} rider={rider}/> }
+  for seat in @level.street.cab.seats {
+    at = center(seat.cell)
+    <g
+      class="letter"
+      class.down={session.game.position.folded.has(seat.cell)}
+      transform="translate({at.x + 34.0} {at.y - 34.0})"
+    >
+      <rect x="-12" y="-12" width="24" height="24" rx="7"/>
+      <text>"{seat.letter}"</text>
+    </g>
+  }
+}
+
+view Seated(index: Int, rider: Rider) {
+  live places = session.game.position.places
+  live at = locate(@places[index], session.game.level.riders, @places)
+  live is_on_lap = @places[index] is :lap(_)
+
+  <g
+    class="rider who-{rider.who.name}"
+    class.on-lap={@is_on_lap}
+    style.transform="translate({@at.x}px, {@at.y}px)"
+    on.pointerenter={session.single_out(index)}
+    on.pointerleave={if not event.touch { session.single_out(none) }}
+  >
+    <g class="size">
+      <g transform="translate(0 -3)"><Figure who={rider.who}/></g>
+      if not @is_on_lap { <WishTag wishes={rider.wishes}/> }
+    </g>
+  </g>
+}
+
+// A rider's preferences in small: seats by their letters, and laps by their owners' colors.
+view WishTag(wishes: [Place]) {
+  width = 17.0 * F64(wishes.size)
+
+  <g class="tag" transform="translate({-width / 2.0} 36)">
+    <rect x="-5" y="-10" width={width + 10.0} height="20" rx="10"/>
+    for rank, wish in wishes key rank {
+      x = 17.0 * F64(rank) + 8.5
+      match wish {
+        :lap(owner) => <circle class="who-{owner.name}" cx={x} r="6.5"/>
+        :spot(cell) => <g transform="translate({x} 0)">
+          <SeatMark cab={session.game.level.street.cab} cell={cell}/>
+        </g>
+      }
+    }
+  </g>
+}
+
+// Numbers the places that one rider would like, in their order.
+pub view Ranking(rider: Rider) {
+  for rank, wish in rider.wishes key rank {
+    at = locate(wish, session.game.level.riders, session.game.position.places)
+    <g class="rank who-{rider.who.name}" transform="translate({at.x} {at.y})">
+      if wish is :spot(_) {
+        <rect x="-46" y="-46" width="92" height="92" rx="14"/>
+        <g transform="translate(-31 -31)"><circle r="17"/><text>"{rank + 1}"</text></g>
+      } else {
+        <circle r="17"/>
+        <text>"{rank + 1}"</text>
+      }
+    </g>
+  }
+}
