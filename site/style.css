@@ -55,7 +55,16 @@ body { background: var(--night); color: var(--cream) }
   vertical-align: 0.25em;
 }
 
-.stage { grid-area: stage; position: relative; min-height: 0; overflow: hidden; border-radius: 16px }
+.stage {
+  grid-area: stage;
+  position: relative;
+  display: grid;
+  grid-template-rows: minmax(0, 1fr) auto;
+  min-height: 0;
+  overflow: hidden;
+  border-radius: 16px;
+}
+
 .controls { grid-area: controls }
 
 .billing { grid-area: billing; display: grid; grid-template-columns: 1fr auto; gap: 8px 10px; align-content: start; align-items: center }

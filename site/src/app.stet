@@ -1,4 +1,5 @@
 import ./gigs { gigs }
+import ./panels/caption { Caption }
 import ./panels/controls { Controls }
 import ./panels/riders { Riders }
 import ./scene/board { Board }
@@ -10,7 +11,7 @@ view Page() {
       <h1>"Double Bass, " <small>"Small Taxi"</small></h1>
     </header>
     <Billing/>
-    <main class="stage"><Board key={session.gig_index}/></main>
+    <main class="stage"><div class="scene"><Board key={session.gig_index}/></div><Caption/></main>
     <Controls/>
     <Riders/>
   </div>

@@ -33,7 +33,8 @@ test "the list and the stage show where everyone is, and where they'd go" {
   for label in ["Slide right", "Pivot clockwise", "Slide up"] { tab.click(label) }
   expect tab.texts(css(".name small")) == ["seat D", "seat A", "seat E"]
   expect tab.texts(css(".riders .who-cleo .sr-only")) == ["seat D (already there)", "seat A"]
-  expect tab.attribute(css(".rider.who-cleo"), "style") == "transform: translate(100px, 100px);"
+  expect tab.attribute(css(".rider.who-cleo"), "style")
+    == "--delay: 0ms; transform: translate(100px, 100px);"
 }
 
 test "pointing at a rider numbers their choices on the seats" {
@@ -44,4 +45,16 @@ test "pointing at a rider numbers their choices on the seats" {
   expect tab.attribute(css(".rank", text: "2"), "transform") == "translate(100 100)"
   tab.hover(css("h1"))
   expect tab.count(css(".rank")) == 0
+}
+
+test "pointing at a button previews its move, without making it" {
+  tab = open_tab("/")
+  for label in ["Slide right", "Pivot clockwise"] { tab.click(label) }
+  tab.hover("Slide up")
+  expect tab.texts(css(".caption > *")) == ["Preview", "Cleo scoots to seat D."]
+  expect tab.attribute(css(".chain .ghost"), "transform") == "translate(0 200) rotate(0)"
+  expect tab.attribute(css(".arrow.who-cleo"), "transform") == "translate(0 100) rotate(0)"
+  expect tab.texts(css(".meter dd"))[0] == "2" and tab.texts(css(".name small"))[0] == "seat C"
+  tab.hover(css("h1"))
+  expect tab.texts(css(".caption > *")) == ["You pivot clockwise."]
 }

@@ -1,7 +1,12 @@
-// What the page calls things.
-import ./rules/cab { Cab }
-import ./rules/cast { Place }
-import ./rules/shuffle { Snag }
+// What the page calls things, and how it tells what a move did.
+import ./rules/bass { Motion }
+import ./rules/cab { Cab, Door }
+import ./rules/cast { Place, Who }
+import ./rules/grid { Side }
+import ./rules/level { Level, Position }
+import ./rules/moves { Trial, push_of }
+import ./rules/shuffle { Hop, Snag, snag }
+import ./rules/street { Obstacle }
 
 pub fn place_name(cab: Cab, place: Place) -> Text {
   match place {
@@ -19,4 +24,109 @@ pub table excuse(snag: Snag) -> Str {
   :folded     => "folded"
   :just_taken => "just taken"
   :full_lap   => "full"
+}
+
+table direction(side: Side) -> Str {
+  :north => "up"
+  :east  => "right"
+  :south => "down"
+  :west  => "left"
+}
+
+// A motion as an order, such as "slide up".
+pub fn motion_name(motion: Motion) -> Text {
+  match motion {
+    :slide(side) => "slide {direction(side)}"
+    :pivot(turn) => "pivot {turn.name}"
+  }
+}
+
+pub fn narrate(level: Level, trial: Trial) -> Text {
+  match (trial.move, trial.outcome) {
+    (_, :blocked(obstacle)) => complaint(obstacle)
+    (:swing(door), :done(after, _)) => door_news(level, door, after)
+    (:swing(door), _) => "The bass is in the way of the {door.name}."
+    (:carry(motion), :done(after, hops)) => shuffle_news(level, motion, trial.before, after, hops)
+    (:carry(motion), _) => stuck_news(level, motion, trial)
+  }
+}
+
+fn complaint(obstacle: Obstacle) -> Text {
+  match obstacle {
+    :out_of_reach => "That's as far as you can lug it."
+    :driver => "The driver never moves."
+    :bodywork => "Clunk. The side of the cab is in the way."
+    :prop(fixture) => "Clunk. The {fixture.label} is in the way."
+    :door => "Clunk. A door is in the way."
+    :window => "Only the neck fits through the window, and only straight in or out."
+    :seatback => "That seatback doesn't fold. Only the striped ones do."
+  }
+}
+
+fn door_news(level: Level, door: Door, after: Position) -> Text {
+  if after.open.has(door) { return "The {door.name} opens." }
+  if level.is_solved(after) { return "The {door.name} shuts, and you're off!" }
+  if after.open.is_empty() { return "Every door is shut, but the bass is still outside." }
+  "The {door.name} shuts."
+}
+
+fn shuffle_news(
+  level: Level,
+  motion: Motion,
+  before: Position,
+  after: Position,
+  hops: [Hop],
+) -> Text {
+  cab = level.street.cab
+  var sentences = List<Text>(), people = List<Text>(), bags = List<Text>()
+  for hop in hops {
+    who = level.riders[hop.rider].who
+    place = place_name(cab, hop.to)
+    if who.is_bag {
+      bags.push("{subject(who)} goes on {place}.")
+    } else {
+      people.push(
+        if people.is_empty() { "{who.label} scoots to {place}" } else { "{who.label} to {place}" }
+      )
+    }
+  }
+
+  if not people.is_empty() { sentences.push("{listing(people)}.") }
+  sentences.append(bags)
+  for cell in after.folded {
+    if not before.folded.has(cell) {
+      sentences.push("{capitalized(place_name(cab, :spot(cell)))} folds.")
+    }
+  }
+
+  if sentences.is_empty() { "You {motion_name(motion)}." } else { sentences.join(" ") }
+}
+
+fn stuck_news(level: Level, motion: Motion, trial: Trial) -> Text {
+  :stuck(index, hops) = trial.outcome else panic("only a door can be held up by the bass")
+  push = push_of(level.street, trial.before, motion)
+  rider = level.riders[index]
+  reasons = rider.wishes.filter_map(wish => {
+    reason = try snag(index, wish, trial.before.places, push, hops)
+    name = place_name(level.street.cab, wish)
+    match reason {
+      :own_place => none
+      :driver => some("the driver never moves")
+      :just_taken => some("{name} was just taken")
+      else => some("{name} is {excuse(reason)}")
+    }
+  })
+
+  "{subject(rider.who)} has nowhere to go: {listing(reasons)}. So nobody moves."
+}
+
+fn subject(who: Who) -> Text {
+  if who.is_bag { "The {who.label.lower_ascii()}" } else { who.label }
+}
+
+pub fn capitalized(words: Str) -> Text { words[..1].upper_ascii() + words[1..] }
+
+fn listing(items: [Text]) -> Text {
+  if items.size < 2 { return items.join("") }
+  "{items[..items.size - 1].join(", ")} and {items[items.size - 1]}"
 }

@@ -49,5 +49,15 @@ pub view Controls() {
 }
 
 view MoveButton(move: Move, children: view(), ...button) {
-  <button disabled={session.game.is_won()} on.click={session.play(move)} ...>children()</button>
+  <button
+    disabled={session.game.is_won()}
+    on.click={session.play(move)}
+    on.pointerenter={session.consider(move)}
+    on.pointerleave={session.consider(none)}
+    on.focus={session.consider(move)}
+    on.blur={session.consider(none)}
+    ...
+  >
+    children()
+  </button>
 }

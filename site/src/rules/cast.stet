@@ -12,7 +12,7 @@ pub table Who | label: Str | is_bag: Bool {
   junior      | "Junior"   | false
   snare       | "Snare"    | true
   horn        | "Sax case" | true
-  charts      | "Charts"   | true
+  charts      | "Satchel"  | true
   cake        | "Cake"     | true
   cat         | "Cat"      | true
 }

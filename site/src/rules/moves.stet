@@ -91,3 +91,19 @@ fn is_in_swing(street: Street, bass: Bass, door: Door) -> Bool {
   is_threaded = cell == bass.neck() and bass.collar() == street.window and door.fills(street.window)
   bass.cells().has(cell) and not is_threaded
 }
+
+// A move that was tried, or is only being looked at, with what comes of it.
+pub data Trial { before: Position, move: Move, outcome: Outcome }
+
+pub fn Trial.is_done(self) -> Bool { @outcome is :done(_, _) }
+
+pub fn Trial.hops(self) -> List<Hop> {
+  match @outcome {
+    :done(_, hops) | :stuck(_, hops) => hops
+    else => []
+  }
+}
+
+pub fn Trial.stuck_rider(self) -> Int? {
+  if @outcome is :stuck(rider, _) { rider } else { none }
+}

@@ -1,5 +1,6 @@
 // The whole scene, from the road up.
 import ../session
+import ./chain { Chain }
 import ./crowd { Crowd, Ranking }
 import ./curb { Curb }
 import ./geometry { center, frame, winding }
@@ -26,10 +27,15 @@ pub view Board() {
         is_open={@position.open.has(door)}
         data-door={door.name}
         on.click={session.play(:swing(door))}
+        on.pointerenter={session.consider(:swing(door))}
+        on.pointerleave={session.consider(none)}
       />
     }
     <Crowd/>
     <CarriedBass/>
+    if session.shown is some(trial) {
+      <Chain trial={trial} is_preview={session.preview is not none} key={session.tries}/>
+    }
     if session.singled_out is some(index) { <Ranking rider={session.game.level.riders[index]}/> }
   </svg>
 }
@@ -41,7 +47,6 @@ view CarriedBass() {
     class="bass"
     style.transform="translate({@at.x}px, {@at.y}px) rotate({winding(session.game)}deg)"
   >
-    <Body/>
-    <Neck/>
+    <g class.rebuffed={session.latest?.is_done() == false} key={session.tries}><Body/><Neck/></g>
   </g>
 }

@@ -1,7 +1,9 @@
 text { text-anchor: middle; dominant-baseline: central; font-weight: 800 }
 
-.rider { transition: transform 280ms ease-in-out; cursor: help }
-.size { transition: scale 280ms }
+.rider { transition: transform 280ms ease-in-out var(--delay); cursor: help }
+.size { transition: scale 280ms var(--delay) }
+.bounce { translate: 0 -3px }
+.hopping .bounce { animation: hop 300ms ease-in-out var(--delay) }
 .on-lap .size { scale: 0.58 }
 
 .letter { pointer-events: none }
@@ -16,3 +18,5 @@ text { text-anchor: middle; dominant-baseline: central; font-weight: 800 }
 .rank rect { fill: none; stroke: var(--coat); stroke-width: 5 }
 .rank circle { fill: #fff; stroke: var(--coat); stroke-width: 5 }
 .rank text { fill: #1b1420; font-size: 22px }
+
+@keyframes hop { 50% { scale: 1.28; rotate: -8deg } }

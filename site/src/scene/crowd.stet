@@ -1,6 +1,6 @@
 // Everyone in the cab, and the labels that say where they'd go.
 import ../rules/cast { Place, Rider }
-import ../session
+import ../session { hop_ms }
 import ./figures { Driver, Figure, SeatMark }
 import ./geometry { center, locate }
 
@@ -27,19 +27,31 @@ view Seated(index: Int, rider: Rider) {
   live places = session.game.position.places
   live at = locate(@places[index], session.game.level.riders, @places)
   live is_on_lap = @places[index] is :lap(_)
+  live turn = turn_to_move(index, @places[index])
 
   <g
     class="rider who-{rider.who.name}"
     class.on-lap={@is_on_lap}
     style.transform="translate({@at.x}px, {@at.y}px)"
+    class.hopping={@turn is not none}
+    style.--delay="{(@turn else 0) * hop_ms}ms"
     on.pointerenter={session.single_out(index)}
     on.pointerleave={if not event.touch { session.single_out(none) }}
   >
     <g class="size">
-      <g transform="translate(0 -3)"><Figure who={rider.who}/></g>
+      <g class="bounce" key={if @turn is none { 0 } else { session.tries }}>
+        <Figure who={rider.who} is_worried={session.shown?.stuck_rider() == index}/>
+      </g>
       if not @is_on_lap { <WishTag wishes={rider.wishes}/> }
     </g>
   </g>
+}
+
+// How many hops of the latest move come before this rider's. A bag on a lap moves with its holder.
+fn turn_to_move(index: Int, place: Place) -> Int? {
+  :done(_, hops) = (try session.latest).outcome else return none
+  riders = session.game.level.riders
+  hops.find_last_where(hop => hop.rider == index or place == :lap(riders[hop.rider].who))
 }
 
 // A rider's preferences in small: seats by their letters, and laps by their owners' colors.

@@ -1,0 +1,35 @@
+import ./gigs { gigs }
+import ./helpers { moves_of }
+import ./rules/game { Game }
+
+// What's said about the last move of a route.
+fn told(gig: Int, route: Str) -> Text {
+  var game = Game(gigs[gig].level), words = ""
+  for move in moves_of(gigs[gig].level, route) {
+    before = copy game.position
+    trial = Trial { before, move, outcome: game.play(move) }
+    words = narrate(game.level, trial)
+  }
+
+  words
+}
+
+expect told(0, "E") == "You slide right."
+expect told(0, "E>") == "You pivot clockwise."
+expect told(0, "W") == "That's as far as you can lug it."
+expect told(0, "E>E") == "Clunk. A door is in the way."
+expect told(0, "E>1") == "The bass is in the way of the door."
+expect told(0, "1") == "Every door is shut, but the bass is still outside."
+expect told(0, "11") == "The door opens."
+expect told(0, "E>NNN1") == "The door shuts, and you're off!"
+expect told(1, "W>N") == "Cleo scoots to seat G, Otis to seat H and Hazel to seat E."
+
+// Hazel bumps Otis, who bumps Cleo, who takes the snare's seat.
+expect told(2, "NE>N")
+  == "Hazel scoots to seat D, Otis to seat B and Cleo to seat A. The snare goes on Cleo's lap."
+
+expect told(8, "NW>NNE").ends_with("The sax case goes on Hazel's lap. Seat C folds. Seat F folds.")
+
+// Hazel would take D, which sends Otis to H, which is Cleo's.
+expect told(4, "WW>N")
+  == "Cleo has nowhere to go: seat F is under the bass and seat D was just taken. So nobody moves."
