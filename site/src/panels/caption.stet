@@ -12,7 +12,9 @@ pub view Caption() {
       }
       <span>{narrate(session.game.level, trial)}</span>
     } else {
-      <span class="idle">"Get the bass into the cab, and shut every door."</span>
+      <span class="idle">
+        "Drag the bass to slide it, or swing its neck to pivot. Get it in, and shut every door."
+      </span>
     }
   </p>
 }

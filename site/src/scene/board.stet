@@ -1,10 +1,10 @@
 // The whole scene, from the road up.
 import ../session
+import ./carried { CarriedBass }
 import ./chain { Chain }
 import ./crowd { Crowd, Ranking }
 import ./curb { Curb }
-import ./geometry { center, frame, winding }
-import ./instrument { Body, Neck }
+import ./geometry { frame }
 import ./taxi { DoorLeaf, Taxi }
 
 pub view Board() {
@@ -19,6 +19,14 @@ pub view Board() {
     aria-label="The cab and the bass, seen from above"
   >
     <Curb street={@street}/>
+    <rect
+      id="play-area"
+      x={@area.x}
+      y={@area.y}
+      width={@area.width}
+      height={@area.height}
+      fill="none"
+    />
     <Taxi street={@street} folded={@position.folded}/>
     for door in @street.cab.doors {
       <DoorLeaf
@@ -38,15 +46,4 @@ pub view Board() {
     }
     if session.singled_out is some(index) { <Ranking rider={session.game.level.riders[index]}/> }
   </svg>
-}
-
-view CarriedBass() {
-  live at = center(session.game.position.bass.middle)
-
-  <g
-    class="bass"
-    style.transform="translate({@at.x}px, {@at.y}px) rotate({winding(session.game)}deg)"
-  >
-    <g class.rebuffed={session.latest?.is_done() == false} key={session.tries}><Body/><Neck/></g>
-  </g>
 }

@@ -7,6 +7,10 @@ pub const square = 100.0
 
 pub data Point { x: F64, y: F64 }
 
+pub fn Point.minus(self, other: Point) -> Point { Point { x: @x - other.x, y: @y - other.y } }
+
+pub fn Point.length(self) -> F64 { @x.hypot(@y) }
+
 pub data Frame { x: F64, y: F64, width: F64, height: F64 }
 
 pub fn center(cell: Cell) -> Point { Point { x: F64(cell.x) * square, y: F64(cell.y) * square } }

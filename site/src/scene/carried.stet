@@ -1,0 +1,113 @@
+// The bass as the player handles it. It follows a drag, and a move is made each time that it has
+// gone a whole square or a quarter turn. Letting go rounds to the nearer position.
+import page
+import ../rules/level { Position }
+import ../session
+import ./geometry { Point, center, frame, square, winding }
+import ./grip { Grip, Pull }
+import ./instrument { Body, Neck }
+
+// These are parts of a whole motion.
+const preview_from = 0.15
+const commit_from = 0.5
+const give = 0.1
+
+// A hold lapses if the game leaves `position` by other means, such as Undo.
+data Hold { pointer: Int, grip: Grip, position: Position, pull: Pull? = none }
+
+pub view CarriedBass() {
+  var hold: Hold? = none
+  live held: Hold? = if @hold?.position == session.game.position { @hold } else { none }
+
+  fn grab(event: PointerEvent) {
+    if event.button != 0 or @held is not none or session.game.is_won() { return }
+    position = session.game.position
+    @hold = Hold {
+      pointer: event.id,
+      grip: Grip(position.bass, pointer_at(event) else return),
+      position,
+    }
+  }
+
+  fn drag(event: PointerEvent) {
+    current = @held else return
+    if current.pointer != event.id { return }
+    pointer = pointer_at(event) else return
+    grip = current.grip.settled(current.position.bass, pointer)
+    pull = follow(grip, pointer)
+    @hold = Hold { pointer: event.id, grip, position: session.game.position, pull }
+    session.consider(
+      if pull is some(next) and next.amount >= preview_from { :carry(next.motion) } else { none }
+    )
+  }
+
+  fn let_go(event: PointerEvent, is_meant: Bool) {
+    if @hold?.pointer != event.id { return }
+    last_pull = @held?.pull
+    @hold = none
+    session.consider(none)
+    if is_meant and last_pull is some(pull) and pull.amount >= commit_from {
+      session.play(:carry(pull.motion))
+    }
+  }
+
+  live pose = leaning(@held?.pull)
+
+  <g
+    class="bass"
+    class.held={@held is not none}
+    style.transform="translate({@pose.0.x}px, {@pose.0.y}px) rotate({@pose.1}deg)"
+    on.pointerdown={grab(event)}
+    on.pointermove={drag(event)}
+    on.pointerup={let_go(event, true)}
+    on.pointercancel={let_go(event, false)}
+  >
+    <g class="wood" class.rebuffed={session.latest?.is_done() == false} key={session.tries}>
+      <Body/><Neck/>
+    </g>
+    <path
+      class="swivel"
+      class.invited={session.game.moves() == 0}
+      d="M-20-126q-14 3-26 9m7-12-7 12 13 3M20-126q14 3 26 9m-7-12 7 12-13 3"
+    />
+    <rect class="handle" x="-50" y="-150" width="100" height="300"/>
+  </g>
+}
+
+// Makes each move that the pointer has gone all the way through, and returns the pull that's left.
+fn follow(grip: Grip, pointer: Point) -> Pull? {
+  loop {
+    pull = try grip.pull(session.game.position.bass, pointer)
+    if pull.amount < 1.0 or not is_allowed(pull) { return pull }
+    session.play(:carry(pull.motion))
+  }
+}
+
+fn is_allowed(pull: Pull) -> Bool {
+  not session.game.is_won() and session.game.preview(:carry(pull.motion)) is :done(_, _)
+}
+
+// Where to draw the bass, and at what bearing. It only gives a little toward a move that's refused.
+fn leaning(tug: Pull?) -> (Point, F64) {
+  (at, degrees) = (center(session.game.position.bass.middle), winding(session.game))
+  pull = tug else return (at, degrees)
+  amount = min(pull.amount, if is_allowed(pull) { 1.0 } else { give })
+  match pull.motion {
+    :slide(side) => (
+      Point { x: at.x + F64(side.dx) * amount * square, y: at.y + F64(side.dy) * amount * square },
+      degrees,
+    )
+    :pivot(:clockwise) => (at, degrees + amount * 90.0)
+    :pivot(:counterclockwise) => (at, degrees - amount * 90.0)
+  }
+}
+
+fn pointer_at(event: PointerEvent) -> Point? {
+  box = try page.rect("#play-area")
+  area = frame(session.game.level.street.area)
+  scale = area.width / box.width
+  Point {
+    x: area.x + (event.client_x - box.x) * scale,
+    y: area.y + (event.client_y - box.y) * scale,
+  }
+}

@@ -1,0 +1,71 @@
+import test_tabs { BrowserTab, css, open_tab }
+
+with test_tabs
+
+// In the first gig the bass starts with its middle at (-100, 300), and its neck to the left.
+const board = css(".board")
+
+fn press_at(tab: BrowserTab, x: F64, y: F64) {
+  tab.point_at(board, x, y)
+  tab.pointer_down()
+}
+
+fn moves(tab: BrowserTab) -> Text { tab.texts(css(".meter dd"))[0] }
+
+fn is_drawn_at(tab: BrowserTab, pose: Str) -> Bool {
+  tab.attribute(css(".bass"), "style") == "transform: {pose};"
+}
+
+test "one drag of the body makes a move for each square, rounding the last" {
+  tab = open_tab("/")
+  press_at(tab, -60.0, 300.0)
+  tab.point_at(board, 110.0, 310.0)
+  expect moves(tab) == "1" and tab.is_visible("Preview")
+  tab.pointer_up()
+  expect moves(tab) == "2" and is_drawn_at(tab, "translate(100px, 300px) rotate(270deg)")
+}
+
+test "a short drag previews the move, and letting go puts the bass back" {
+  tab = open_tab("/")
+  press_at(tab, -60.0, 300.0)
+  tab.point_at(board, -30.0, 300.0)
+  expect tab.texts(css(".caption > *")) == ["Preview", "You slide right."]
+  tab.pointer_up()
+  expect moves(tab) == "0" and not tab.is_visible("Preview")
+  expect is_drawn_at(tab, "translate(-100px, 300px) rotate(270deg)")
+}
+
+test "the neck pivots the bass when it's swung, and slides it when it's pushed" {
+  tab = open_tab("/")
+  press_at(tab, -210.0, 300.0)
+  tab.point_at(board, -105.0, 302.0)
+  tab.pointer_up()
+  expect is_drawn_at(tab, "translate(0px, 300px) rotate(270deg)")
+
+  press_at(tab, -110.0, 300.0)
+  tab.point_at(board, -105.0, 270.0)
+  tab.point_at(board, -30.0, 195.0)
+  tab.pointer_up()
+  expect moves(tab) == "2" and is_drawn_at(tab, "translate(0px, 300px) rotate(360deg)")
+}
+
+test "a drag stops at an obstacle, however far the pointer goes" {
+  tab = open_tab("/")
+  press_at(tab, -60.0, 300.0)
+  tab.point_at(board, -60.0, 50.0)
+  tab.pointer_up()
+  expect tab.texts(css(".caption > *")) == ["Canceled", "Clunk. The side of the cab is in the way."]
+  expect moves(tab) == "1" and is_drawn_at(tab, "translate(-100px, 200px) rotate(270deg)")
+}
+
+test "a second finger neither moves the bass nor lets go of it" {
+  tab = open_tab("/")
+  tab.finger_down(board, -60.0, 300.0)
+  tab.finger_down(board, -200.0, 300.0, finger: 2)
+  tab.finger_move(board, -200.0, 420.0, finger: 2)
+  tab.finger_up(finger: 2)
+  expect moves(tab) == "0"
+  tab.finger_move(board, 20.0, 300.0)
+  tab.finger_up()
+  expect moves(tab) == "1" and is_drawn_at(tab, "translate(0px, 300px) rotate(270deg)")
+}
