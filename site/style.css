@@ -88,6 +88,7 @@ body { background: var(--night); color: var(--cream) }
 .who-percy { --coat: #d9d2c0; --skin: #f5d2bb; --hair: #d8a93c; --blink: 4.2s }
 .who-junior { --coat: #ff9440; --skin: #c98a5c; --blink: 2.8s }
 .who-driver { --coat: #4d7a5c; --skin: #d9a273 }
+.who-bassist { --coat: #e04b41; --skin: #e0aa7e; --hair: #4a2c1c }
 .who-snare { --coat: #c9cfdf }
 .who-horn { --coat: #3d4a7a }
 .who-charts { --coat: #b5793b }

@@ -1,20 +1,36 @@
+import icons { Icon }
 import ./gigs { gigs }
 import ./panels/caption { Caption }
 import ./panels/controls { Controls }
+import ./panels/results { Result, SetList }
 import ./panels/riders { Riders }
 import ./scene/board { Board }
 import ./session
 
+var shows_set_list = false
+
 view Page() {
   <div class="page dark">
-    <header class="masthead">
-      <h1>"Double Bass, " <small>"Small Taxi"</small></h1>
-    </header>
+    <Masthead/>
     <Billing/>
-    <main class="stage"><div class="scene"><Board key={session.gig_index}/></div><Caption/></main>
+    <main class="stage">
+      <div class="scene"><Board key={session.gig_index}/></div>
+      <Caption/>
+      if session.game.is_won() { <Result on.browse={@shows_set_list = true}/> }
+    </main>
     <Controls/>
     <Riders/>
+    if @shows_set_list { <SetList on.close={@shows_set_list = false}/> }
   </div>
+}
+
+view Masthead() {
+  <header class="masthead">
+    <h1>"Double Bass, " <small>"Small Taxi"</small></h1>
+    <button class="ghost" aria-label="Set list" on.click={@shows_set_list = true}>
+      <Icon name={icons.list_music}/><span class="wide-only">"Set list"</span>
+    </button>
+  </header>
 }
 
 view Billing() {

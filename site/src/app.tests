@@ -1,4 +1,5 @@
 import test_tabs { css, open_tab }
+import ./helpers { click_through, open_gig }
 
 with test_tabs
 
@@ -57,4 +58,27 @@ test "pointing at a button previews its move, without making it" {
   expect tab.texts(css(".meter dd"))[0] == "2" and tab.texts(css(".name small"))[0] == "seat C"
   tab.hover(css("h1"))
   expect tab.texts(css(".caption > *")) == ["You pivot clockwise."]
+}
+
+test "a canceled move changes nothing, and shows who had nowhere to go" {
+  tab = open_tab("/")
+  open_gig(tab, 5)
+  click_through(tab, "WW>N")
+  expect tab.texts(css(".caption b")) == ["Canceled"] and tab.texts(css(".meter dd")) == ["3", "11"]
+  expect tab.texts(css(".name small")) == ["seat H", "seat D", "seat F", "seat C", "seat G"]
+  expect tab.attribute(css(".protest"), "transform") == "translate(200 136)"
+  expect tab.count(css(".refused .arrow")) == 2
+}
+
+test "a full lap and a folded seat are struck from the lists" {
+  tab = open_tab("/")
+  open_gig(tab, 9)
+  click_through(tab, "NW>NNE")
+  expect tab.texts(css(".name small"))
+    == ["seat G", "seat E", "seat A", "Cleo's lap", "Hazel's lap"]
+  expect tab.texts(css(".riders .who-horn .closed .sr-only"))
+    == ["Cleo's lap (full)", "Hazel's lap (already there)"]
+  expect tab.texts(css(".letter.down")) == ["C", "F"] and tab.count(css(".seat.folded")) == 2
+  tab.click("Undo")
+  expect tab.count(css(".seat.folded")) == 0 and tab.count(css(".rider.on-lap")) == 1
 }

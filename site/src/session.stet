@@ -1,13 +1,14 @@
 // The game that's on the screen.
 import ./gigs { gigs }
+import ./progress
 import ./rules/game { Game }
 import ./rules/moves { Move, Trial }
 
 // The riders in a chain move this far apart, so that the eye can follow them.
 pub const hop_ms = 130
 
-pub var gig_index = 0
-pub var game = Game(gigs[0].level)
+pub var gig_index = progress.first_unfinished()
+pub var game = Game(gigs[@gig_index].level)
 
 // The last move that was tried, whether or not it was canceled, and how many have been.
 pub var latest: Trial? = none
@@ -40,6 +41,7 @@ pub fn play(move: Move) {
   before = copy @game.position
   @latest = Trial { before, move, outcome: @game.play(move) }
   @tries += 1
+  if @game.is_won() { progress.record(@gig, @game.moves()) }
 }
 
 pub fn undo() {

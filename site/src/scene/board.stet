@@ -4,16 +4,17 @@ import ./carried { CarriedBass }
 import ./chain { Chain }
 import ./crowd { Crowd, Ranking }
 import ./curb { Curb }
+import ./figures { Bassist }
 import ./geometry { frame }
 import ./taxi { DoorLeaf, Taxi }
 
 pub view Board() {
   live street = session.game.level.street
-  live position = session.game.position
   live area = frame(@street.area)
 
   <svg
     class="board"
+    class.leaving={session.game.is_won()}
     viewBox="{@area.x} {@area.y - 24.0} {@area.width} {@area.height + 32.0}"
     role="img"
     aria-label="The cab and the bass, seen from above"
@@ -27,23 +28,37 @@ pub view Board() {
       height={@area.height}
       fill="none"
     />
-    <Taxi street={@street} folded={@position.folded}/>
-    for door in @street.cab.doors {
-      <DoorLeaf
-        door={door}
-        street={@street}
-        is_open={@position.open.has(door)}
-        data-door={door.name}
-        on.click={session.play(:swing(door))}
-        on.pointerenter={session.consider(:swing(door))}
-        on.pointerleave={session.consider(none)}
-      />
-    }
-    <Crowd/>
-    <CarriedBass/>
+    <g class="ride">
+      <Taxi street={@street} folded={session.game.position.folded}/>
+      <Doors/>
+      <Crowd/>
+      <CarriedBass/>
+    </g>
     if session.shown is some(trial) {
       <Chain trial={trial} is_preview={session.preview is not none} key={session.tries}/>
     }
-    if session.singled_out is some(index) { <Ranking rider={session.game.level.riders[index]}/> }
+    if session.singled_out is some(index) and not session.game.is_won() {
+      <Ranking rider={session.game.level.riders[index]}/>
+    }
+    if session.game.is_won() {
+      <g transform="translate({@area.x} {@area.bottom() - 50.0})">
+        <g class="runner"><Bassist/></g>
+      </g>
+    }
   </svg>
+}
+
+view Doors() {
+  live street = session.game.level.street
+
+  for door in @street.cab.doors {
+    <DoorLeaf
+      door={door}
+      street={@street}
+      is_open={session.game.position.open.has(door)}
+      on.click={session.play(:swing(door))}
+      on.pointerenter={session.consider(:swing(door))}
+      on.pointerleave={session.consider(none)}
+    />
+  }
 }

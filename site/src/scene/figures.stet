@@ -41,6 +41,21 @@ pub view Driver() {
   </g>
 }
 
+// The fourth of the quartet, for whom there's never a seat.
+pub view Bassist() {
+  <g class="figure who-bassist">
+    <path
+      d="M-46-8h-34M-44 8h-48M-46 24h-28"
+      stroke="#f7efdc"
+      stroke-width="4"
+      stroke-linecap="round"
+    />
+    <Shoulders/>
+    <Face is_worried={true}/>
+    <path class="hair" d="M-21-12q-12-14-2-14-4-10 10-7 22-8 34 19-20-12-42 2z"/>
+  </g>
+}
+
 view Shoulders() {
   <path class="coat" d="M-32 30c0-19 12-26 32-26s32 7 32 26q-32 7-64 0z"/>
   <path d="M-8 9 0 25 8 9z" fill="#f7efdc"/>

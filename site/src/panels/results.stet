@@ -1,0 +1,83 @@
+// The card that comes up when the cab pulls away, and the set list of every gig.
+import icons { Icon }
+import widgets/dialog
+import ../gigs { Gig, gigs }
+import ../progress
+import ../rules/scores { stars }
+import ../session
+
+pub view Result(on.browse) {
+  live moves = session.game.moves()
+  live earned = stars(@moves, session.gig.par)
+  live is_last = session.gig_index == gigs.size - 1
+
+  <section class="result" aria-label="Result">
+    <Stars count={@earned}/>
+    <h2>{verdict(@earned)}</h2>
+    <p class="score">
+      "{@moves} moves, with a par of {session.gig.par}."
+      if progress.best(session.gig) is some(best) and best < @moves { " Your best is {best}." }
+    </p>
+    <p class="farewell">{session.gig.farewell}</p>
+    <div class="row">
+      <button on.click={session.restart()}>"Play it again"</button>
+      <button
+        class="primary"
+        autofocus
+        on.click={if @is_last { on.browse() } else { session.start(session.gig_index + 1) }}
+      >
+        if @is_last { "See the set list" } else { "Next gig" }
+      </button>
+    </div>
+  </section>
+}
+
+table verdict(stars: Int) -> Str {
+  3    => "Right on the downbeat"
+  2    => "Fashionably late"
+  else => "In time for the encore"
+}
+
+pub view SetList(on.close) {
+  <dialog.Dialog class="set-list" aria-label="Set list" on.close={on.close()}>
+    <header>
+      <h2>"Set list"</h2>
+      <p class="total">"{progress.total_stars} of {3 * gigs.size} stars"</p>
+      <button class="ghost icon" aria-label="Close" on.click={on.close()}>
+        <Icon name={icons.x}/>
+      </button>
+    </header>
+    <ol>
+      for index, gig in gigs {
+        <li><Ticket index={index} gig={gig} on.pick={on.close()}/></li>
+      }
+    </ol>
+  </dialog.Dialog>
+}
+
+view Ticket(index: Int, gig: Gig, on.pick) {
+  live is_current = index == session.gig_index
+
+  fn pick() {
+    // Picking the gig that's under way doesn't throw its moves away.
+    if not @is_current or session.game.is_won() { session.start(index) }
+    on.pick()
+  }
+
+  <button class="plain ticket" aria-current={@is_current} autofocus={@is_current} on.click={pick()}>
+    <b>"{index + 1}. {gig.title}"</b>
+    <Stars count={progress.stars_for(gig)}/>
+    <small>
+      if progress.best(gig) is some(best) { "Best {best} · " }
+      "Par {gig.par}"
+    </small>
+  </button>
+}
+
+view Stars(count: Int) {
+  <span class="stars" role="img" aria-label="{count} of 3 stars">
+    for star in 0..3 {
+      <span class.earned={star < count}><Icon name={icons.star}/></span>
+    }
+  </span>
+}

@@ -1,0 +1,23 @@
+// The player's best result in each gig.
+import json { Json }
+
+// `best` has the fewest moves for each gig that's been finished, by its title.
+pub data Scores { best: Map<Text, Int> = Map() }
+Scores is Json
+
+pub fn Scores.record(edit self, title: Str, moves: Int) {
+  // A worse try never replaces a better one, and no other gig's score is touched.
+  claim @best.get(title) == min(moves, (old @best).get(title) else moves)
+  claim every other, score in old @best { other == title or @best.get(other) == score }
+
+  if @best.get(title) is some(best) and best <= moves { return }
+  @best[title] = moves
+}
+
+// Par earns three stars, and up to half as many moves again earns two.
+pub fn stars(moves: Int, par: Int) -> Int {
+  if moves <= par { return 3 }
+  if moves <= par + par / 2 { 2 } else { 1 }
+}
+
+expect [6, 7, 9, 10].map(moves => stars(moves, 6)) == [3, 2, 2, 1]
