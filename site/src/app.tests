@@ -65,7 +65,8 @@ test "a canceled move changes nothing, and shows who had nowhere to go" {
   open_gig(tab, 5)
   click_through(tab, "WW>N")
   expect tab.texts(css(".caption b")) == ["Canceled"] and tab.texts(css(".meter dd")) == ["3", "11"]
-  expect tab.texts(css(".name small")) == ["seat H", "seat D", "seat F", "seat C", "seat G"]
+  expect tab.texts(css(".name small"))
+    == ["seat H", "seat D", "seat F", "seat E", "seat C", "seat G", "seat B"]
   expect tab.attribute(css(".protest"), "transform") == "translate(200 136)"
   expect tab.count(css(".refused .arrow")) == 2
 }

@@ -39,6 +39,7 @@ pub const gigs: List<Gig> = [
         person(sedan, :otis, 'G', "HD"),
         person(sedan, :hazel, 'H', "EG"),
         person(sedan, :dot, 'C', "GB"),
+        person(sedan, :nana, 'A', "BD"),
       ],
     },
   },
@@ -71,6 +72,8 @@ pub const gigs: List<Gig> = [
         person(checker, :otis, 'E', "HBD"),
         person(checker, :hazel, 'D', "GBE"),
         person(checker, :morty, 'G', "ECG"),
+        person(checker, :percy, 'F', "CA"),
+        bag(:charts, seat(checker, 'A'), [:percy]),
       ],
     },
   },
@@ -86,8 +89,10 @@ pub const gigs: List<Gig> = [
         person(sedan, :cleo, 'H', "FDH"),
         person(sedan, :otis, 'D', "HGA"),
         person(sedan, :hazel, 'F', "DAF"),
+        person(sedan, :nana, 'E', "BE"),
         bag(:horn, seat(sedan, 'C'), [:otis, :hazel]),
         bag(:charts, seat(sedan, 'G'), [:cleo]),
+        bag(:cake, seat(sedan, 'B'), [:nana]),
       ],
     },
   },
@@ -103,6 +108,8 @@ pub const gigs: List<Gig> = [
         person(wagon, :cleo, 'C', "GF"),
         person(wagon, :otis, 'G', "GFB"),
         person(wagon, :hazel, 'F', "DCG"),
+        person(wagon, :dot, 'E', "HD"),
+        person(wagon, :morty, 'H', "EG"),
         bag(:snare, seat(wagon, 'D'), [:otis, :cleo]),
         bag(:cat, seat(wagon, 'B'), [:cleo, :hazel]),
       ],
@@ -147,8 +154,8 @@ pub const gigs: List<Gig> = [
   },
   Gig {
     title: "Giant Steps",
-    tip: "Almost every seat in this one folds, and there are three people who'd like to keep theirs.",
-    farewell: "Three changes of key and eighteen changes of seat.",
+    tip: "Most of the seats in this one fold, and there are three people who'd like to keep theirs.",
+    farewell: "Three changes of key, and rather more changes of seat.",
     par: 16,
     level: Level {
       street: curbside(hatchback, window(0, 0, :north), prop(:lamp, -1, 2)),
