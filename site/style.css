@@ -18,6 +18,7 @@
 }
 
 body { background: var(--night); color: var(--cream) }
+dialog { border-color: var(--line); background: var(--panel); color: var(--cream) }
 
 @media (prefers-reduced-motion: reduce) {
   *, *::before, *::after { animation: none !important; transition: none !important }
@@ -90,7 +91,10 @@ body { background: var(--night); color: var(--cream) }
 .who-driver { --coat: #4d7a5c; --skin: #d9a273 }
 .who-bassist { --coat: #e04b41; --skin: #e0aa7e; --hair: #4a2c1c }
 .who-snare { --coat: #c9cfdf }
-.who-horn { --coat: #3d4a7a }
+.who-horn { --coat: #56659e }
 .who-charts { --coat: #b5793b }
 .who-cake { --coat: #ffb0c8 }
 .who-cat { --coat: #86b8a2 }
+
+.dialog-title { display: flex; align-items: center; gap: 12px }
+.dialog-title h2 { margin: 0 auto 0 0; font-family: var(--font-heading); font-size: 1.45rem }

@@ -1,16 +1,19 @@
 import icons { Icon }
 import ./gigs { gigs }
+import ./keys
 import ./panels/caption { Caption }
 import ./panels/controls { Controls }
+import ./panels/help { Help }
 import ./panels/results { Result, SetList }
 import ./panels/riders { Riders }
 import ./scene/board { Board }
 import ./session
 
 var shows_set_list = false
+var shows_help = false
 
 view Page() {
-  <div class="page dark">
+  <div class="page dark" on.keydown={keys.press(event)} on.keyup={keys.release(event)}>
     <Masthead/>
     <Billing/>
     <main class="stage">
@@ -21,6 +24,7 @@ view Page() {
     <Controls/>
     <Riders/>
     if @shows_set_list { <SetList on.close={@shows_set_list = false}/> }
+    if @shows_help { <Help on.close={@shows_help = false}/> }
   </div>
 }
 
@@ -29,6 +33,9 @@ view Masthead() {
     <h1>"Double Bass, " <small>"Small Taxi"</small></h1>
     <button class="ghost" aria-label="Set list" on.click={@shows_set_list = true}>
       <Icon name={icons.list_music}/><span class="wide-only">"Set list"</span>
+    </button>
+    <button class="ghost" aria-label="How to play" on.click={@shows_help = true}>
+      <Icon name={icons.circle_question_mark}/><span class="wide-only">"How to play"</span>
     </button>
   </header>
 }

@@ -14,7 +14,7 @@
   animation: appear 350ms ease-out 1500ms backwards;
 }
 
-h2 { margin: 0; font-family: var(--font-heading); font-size: 1.45rem }
+.result h2 { margin: 0; font-family: var(--font-heading); font-size: 1.45rem }
 .result p { margin: 8px 0 0 }
 .farewell { color: var(--dim); font-style: italic }
 .result .row { justify-content: center; margin-top: 18px }
@@ -25,8 +25,7 @@ h2 { margin: 0; font-family: var(--font-heading); font-size: 1.45rem }
 .result .stars { gap: 6px; font-size: 2.4rem }
 
 .set-list { width: min(720px, 100% - 24px); max-width: none }
-header { display: flex; align-items: center; gap: 12px }
-.total { margin: 0 auto 0 0; color: var(--dim) }
+.total { margin: 0; color: var(--dim) }
 ol { display: grid; grid-template-columns: repeat(auto-fill, minmax(200px, 1fr)); gap: 8px; margin: 14px 0 0; padding: 0; list-style: none }
 li { margin: 0 }
 

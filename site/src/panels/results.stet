@@ -40,7 +40,7 @@ table verdict(stars: Int) -> Str {
 
 pub view SetList(on.close) {
   <dialog.Dialog class="set-list" aria-label="Set list" on.close={on.close()}>
-    <header>
+    <header class="dialog-title">
       <h2>"Set list"</h2>
       <p class="total">"{progress.total_stars} of {3 * gigs.size} stars"</p>
       <button class="ghost icon" aria-label="Close" on.click={on.close()}>

@@ -42,3 +42,7 @@ ol, .wish { display: flex; align-items: center; margin: 0 }
   border-radius: inherit;
   background: linear-gradient(135deg, #0000 46%, #b3261e 47% 53%, #0000 54%);
 }
+
+/* A rider's own place is passed over too, but it's ringed and not struck out. */
+.current .chip { opacity: 0.6; box-shadow: 0 0 0 2px var(--panel), 0 0 0 4px var(--coat) }
+.current .chip::after { content: none }

@@ -37,7 +37,7 @@ view Row(index: Int, rider: Rider) {
 view Wish(wish: Place, snag: Snag?) {
   cab = session.game.level.street.cab
 
-  <li class="wish" class.closed={snag is not none}>
+  <li class="wish" class.closed={snag is not none} class.current={snag == :own_place}>
     <span class="chip" aria-hidden="true">
       match wish {
         :lap(owner) => <Portrait who={owner}/>

@@ -69,3 +69,14 @@ test "a second finger neither moves the bass nor lets go of it" {
   tab.finger_up()
   expect moves(tab) == "1" and is_drawn_at(tab, "translate(0px, 300px) rotate(270deg)")
 }
+
+test "a drag is dropped if Undo moves the bass from under it" {
+  tab = open_tab("/")
+  tab.press("right")
+  press_at(tab, 40.0, 300.0)
+  tab.point_at(board, 120.0, 300.0)
+  tab.press("z")
+  tab.point_at(board, 260.0, 300.0)
+  tab.pointer_up()
+  expect moves(tab) == "0" and is_drawn_at(tab, "translate(-100px, 300px) rotate(270deg)")
+}

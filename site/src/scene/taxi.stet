@@ -99,11 +99,14 @@ view Bodywork(cabin: Frame, has_trunk: Bool) {
 // In a door's own frame, the way out is down and the hinge is on the right.
 view DoorFrame(door: Door, children: view()) {
   at = center(door.cell)
-  mirror = if door.hanging == :hinged(door.side.clockwise) { -1 } else { 1 }
 
-  <g transform="translate({at.x} {at.y}) rotate({bearing(door.side) - 180.0}) scale({mirror} 1)">
+  <g transform="translate({at.x} {at.y}) rotate({bearing(door.side) - 180.0}) scale({mirror(door)} 1)">
     children()
   </g>
+}
+
+fn mirror(door: Door) -> Int {
+  if door.hanging == :hinged(door.side.clockwise) { -1 } else { 1 }
 }
 
 fn door_width(door: Door) -> F64 {
@@ -133,7 +136,8 @@ pub view DoorLeaf(door: Door, street: Street, is_open: Bool, ...g) {
         <rect class="reach" x={-width} y="-20" width={width} height="44"/>
         <rect class="paint leaf" x={2.0 - width} y="-9" width={width - 4.0} height="18" rx="6"/>
         if door.fills(street.window) {
-          <g transform="translate(-50 0)"><OpenWindow/></g>
+          // Mirroring this again keeps its label readable.
+          <g transform="translate(-50 0) scale(1 {mirror(door)})"><OpenWindow/></g>
         } else {
           <path class="side-glass" d="M{12.0 - width} 0h{width - 24.0}"/>
         }

@@ -1,0 +1,37 @@
+import test_tabs { css, open_tab }
+
+with test_tabs
+
+test "a gig can be played by the keyboard alone" {
+  tab = open_tab("/")
+  for key in ["right", "e", "up", "w", "w", "1"] { tab.press(key) }
+  expect tab.texts(css(".score")) == ["6 moves, with a par of 6."]
+
+  // The cab has gone, so there's no door to open.
+  tab.press("1")
+  expect tab.texts(css(".meter dd"))[0] == "6"
+  tab.press("z")
+  expect tab.count(css(".result")) == 0 and tab.texts(css(".meter dd"))[0] == "5"
+  tab.press("shift+r")
+  expect tab.texts(css(".meter dd"))[0] == "0"
+}
+
+test "Shift previews a move for as long as it's held" {
+  tab = open_tab("/")
+  tab.key_down("shift")
+  tab.key_down("right")
+  tab.key_up("right")
+  expect tab.texts(css(".caption > *")) == ["Preview", "You slide right."]
+  tab.key_up("shift")
+  expect not tab.is_visible("Preview") and tab.texts(css(".meter dd"))[0] == "0"
+}
+
+test "keys don't move the bass while the help is open" {
+  tab = open_tab("/")
+  tab.click("How to play")
+  expect tab.is_visible("Shut or open the door")
+  tab.press("right")
+  tab.press("escape")
+  tab.press("down")
+  expect tab.texts(css(".meter dd"))[0] == "1" and tab.is_visible("You slide down.")
+}
