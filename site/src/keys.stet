@@ -5,7 +5,7 @@ import ./rules/moves { Move }
 import ./session
 import ./words { capitalized, motion_name }
 
-pub type Order = play(Move) | preview(Move) | undo | restart
+pub type Order = play(Move) | preview(Move) | undo | restart | hint
 
 const motion_keys: List<(Motion, Keys)> = [
   (:slide(:north), "up"),
@@ -29,6 +29,7 @@ var listener = Listener()
 pub live commands = motion_keys.map(((motion, keys)) => carry(motion, keys)) + door_commands() + [
   Command { id: Order.undo, label: "Undo", keys: "z" },
   Command { id: Order.restart, label: "Restart", keys: "shift+r" },
+  Command { id: Order.hint, label: "Hint", keys: "h" },
 ]
 
 // The help sums these up in a sentence.
@@ -61,6 +62,7 @@ pub fn press(event: KeyEvent) {
     :preview(move) => session.consider(move)
     :undo => session.undo()
     :restart => session.restart()
+    :hint => session.seek_advice()
   }
 }
 

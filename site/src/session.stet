@@ -3,9 +3,13 @@ import ./gigs { gigs }
 import ./progress
 import ./rules/game { Game }
 import ./rules/moves { Move, Trial }
+import ./rules/solver { Advice, Search }
 
 // The riders in a chain move this far apart, so that the eye can follow them.
 pub const hop_ms = 130
+
+// A search for a hint lets the page draw after looking at this many.
+const positions_at_a_time = 200
 
 pub var gig_index = progress.first_unfinished()
 pub var game = Game(gigs[@gig_index].level)
@@ -20,16 +24,26 @@ var considered: Move? = none
 // The rider whose preferences are numbered on the stage.
 pub var singled_out: Int? = none
 
+// The hint, from when it's found until the next move.
+pub var advice: Advice? = none
+
 pub live gig = gigs[@gig_index]
 
-pub live preview: Trial? = if @considered is some(move) and not @game.is_won() {
-  Trial { before: @game.position, move, outcome: @game.preview(move) }
-} else {
-  none
-}
+pub live hinted: Move? = if @advice is some(:route(moves)) { moves.first() } else { none }
+
+// Pointing at another move puts the hint aside for the moment.
+pub live shows_advice = @advice is not none and (@considered is none or @considered == @hinted)
+
+pub live preview: Trial? = look_ahead(if @considered is none { @hinted } else { @considered })
 
 // The move that the stage and the caption are about.
 pub live shown: Trial? = if @preview is none { @latest } else { @preview }
+
+fn look_ahead(candidate: Move?) -> Trial? {
+  move = try candidate
+  if @game.is_won() { return none }
+  Trial { before: @game.position, move, outcome: @game.preview(move) }
+}
 
 pub fn consider(move: Move?) { @considered = move }
 
@@ -44,9 +58,9 @@ pub fn play(move: Move) {
   if @game.is_won() { progress.record(@gig, @game.moves()) }
 }
 
-pub fn undo() {
+pub fn undo(moves: Int = 1) {
   clear_marks()
-  @game.undo()
+  for _ in 0..moves { @game.undo() }
 }
 
 pub fn start(index: Int) {
@@ -57,7 +71,22 @@ pub fn start(index: Int) {
 
 pub fn restart() { start(@gig_index) }
 
+pub action seek_advice() {
+  skip if running
+
+  if @game.is_won() { return }
+  @latest = none
+  @considered = none
+  var search = Search(@game)
+  while @advice is none {
+    @advice = search.advance(positions_at_a_time)
+    if @advice is none { await sleep(1ms) }
+  }
+}
+
 fn clear_marks() {
+  seek_advice.stop()
+  @advice = none
   @latest = none
   @considered = none
   @singled_out = none

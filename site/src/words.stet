@@ -6,6 +6,7 @@ import ./rules/grid { Side }
 import ./rules/level { Level, Position }
 import ./rules/moves { Trial, push_of }
 import ./rules/shuffle { Hop, Snag, snag }
+import ./rules/solver { Advice }
 import ./rules/street { Obstacle }
 
 pub fn place_name(cab: Cab, place: Place) -> Text {
@@ -38,6 +39,25 @@ pub fn motion_name(motion: Motion) -> Text {
   match motion {
     :slide(side) => "slide {direction(side)}"
     :pivot(turn) => "pivot {turn.name}"
+  }
+}
+
+pub fn advice_text(advice: Advice, position: Position) -> Text {
+  match advice {
+    :route(moves) => {
+      order = match moves[0] {
+        :carry(motion) => capitalized(motion_name(motion))
+        :swing(door) => if position.open.has(door) {
+          "Shut the {door.name}"
+        } else {
+          "Open the {door.name}"
+        }
+      }
+
+      "{order}. You can finish in {moves.size.with_noun("move", "moves")}."
+    }
+    :undo(_) => "There's no way to finish from here."
+    :unsolvable => "This one can't be done."
   }
 }
 

@@ -25,3 +25,5 @@ b {
 
 .refused b { background: var(--alarm) }
 .idle { color: var(--dim) }
+.hint { background: var(--breeze) }
+button { flex: none }

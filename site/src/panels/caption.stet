@@ -1,10 +1,20 @@
 // The line under the stage, which says what a move did or would do.
 import ../session
-import ../words { narrate }
+import ../words { advice_text, narrate }
 
 pub view Caption() {
   <p class="caption" class.refused={session.shown?.is_done() == false} role="status">
-    if session.shown is some(trial) {
+    if session.seek_advice.running {
+      <span class="idle">"Thinking…"</span>
+    } else if session.shows_advice and session.advice is some(advice) {
+      <b class="hint">"Hint"</b>
+      <span>{advice_text(advice, session.game.position)}</span>
+      if advice is :undo(moves) {
+        <button class="small primary" on.click={session.undo(moves: moves)}>
+          "Undo {moves.with_noun("move", "moves")}"
+        </button>
+      }
+    } else if session.shown is some(trial) {
       if session.preview is not none {
         <b>"Preview"</b>
       } else if not trial.is_done() {

@@ -20,3 +20,4 @@
 .pad :global(svg) { width: 22px; height: 22px }
 .pad .pivot, .doors button { color: var(--taxi) }
 .doors .shut { color: var(--dim) }
+.controls button.hinted { box-shadow: 0 0 0 3px var(--breeze), 0 0 16px var(--breeze) }

@@ -44,6 +44,9 @@ pub view Controls() {
       <button class="ghost" disabled={session.game.moves() == 0} on.click={session.restart()}>
         <Icon name={icons.skip_back}/>"Restart"
       </button>
+      <button class="ghost" disabled={session.game.is_won()} on.click={session.seek_advice()}>
+        <Icon name={icons.lightbulb}/>"Hint"
+      </button>
     </div>
   </section>
 }
@@ -51,6 +54,7 @@ pub view Controls() {
 view MoveButton(move: Move, children: view(), ...button) {
   <button
     disabled={session.game.is_won()}
+    class.hinted={session.hinted == move}
     on.click={session.play(move)}
     on.pointerenter={session.consider(move)}
     on.pointerleave={session.consider(none)}
