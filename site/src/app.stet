@@ -8,6 +8,7 @@ import ./panels/results { Result, SetList }
 import ./panels/riders { Riders }
 import ./scene/board { Board }
 import ./session
+import ./sound
 
 var shows_set_list = false
 var shows_help = false
@@ -36,6 +37,13 @@ view Masthead() {
     </button>
     <button class="ghost" aria-label="How to play" on.click={@shows_help = true}>
       <Icon name={icons.circle_question_mark}/><span class="wide-only">"How to play"</span>
+    </button>
+    <button
+      class="ghost icon"
+      aria-label={if sound.is_muted { "Turn sound on" } else { "Turn sound off" }}
+      on.click={sound.toggle()}
+    >
+      <Icon name={if sound.is_muted { icons.volume_x } else { icons.volume_2 }}/>
     </button>
   </header>
 }

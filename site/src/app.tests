@@ -83,3 +83,11 @@ test "a full lap and a folded seat are struck from the lists" {
   tab.click("Undo")
   expect tab.count(css(".seat.folded")) == 0 and tab.count(css(".rider.on-lap")) == 1
 }
+
+test "the sound stays off after a reload" {
+  tab = open_tab("/")
+  tab.click("Turn sound off")
+  tab.reload()
+  tab.click("Turn sound on")
+  expect tab.is_visible("Turn sound off")
+}

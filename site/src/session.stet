@@ -4,9 +4,8 @@ import ./progress
 import ./rules/game { Game }
 import ./rules/moves { Move, Trial }
 import ./rules/solver { Advice, Search }
-
-// The riders in a chain move this far apart, so that the eye can follow them.
-pub const hop_ms = 130
+import ./sound
+import ./tune { notes_for }
 
 // A search for a hint lets the page draw after looking at this many.
 const positions_at_a_time = 200
@@ -52,10 +51,12 @@ pub fn single_out(rider: Int?) { @singled_out = rider }
 pub fn play(move: Move) {
   if @game.is_won() { return }
   clear_marks()
-  before = copy @game.position
-  @latest = Trial { before, move, outcome: @game.play(move) }
+  (before, moves) = (copy @game.position, @game.moves())
+  trial = Trial { before, move, outcome: @game.play(move) }
+  @latest = trial
   @tries += 1
   if @game.is_won() { progress.record(@gig, @game.moves()) }
+  sound.play(notes_for(trial, moves, @game.is_won()))
 }
 
 pub fn undo(moves: Int = 1) {

@@ -1,6 +1,7 @@
 // Everyone in the cab, and the labels that say where they'd go.
 import ../rules/cast { Place, Rider }
-import ../session { hop_ms }
+import ../session
+import ../tune { hop_ms }
 import ./figures { Driver, Figure, SeatMark }
 import ./geometry { center, locate }
 
