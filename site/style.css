@@ -47,6 +47,8 @@ dialog { border-color: var(--line); background: var(--panel); color: var(--cream
 .masthead { grid-area: masthead; display: flex; align-items: center; gap: 4px }
 .masthead h1 { margin: 0 auto 0 0; font-size: 1.9rem; line-height: 1.1; white-space: nowrap }
 
+.masthead button { color: var(--cream) }
+
 .masthead small {
   padding: 0.2em 0.5em;
   border-radius: 5px;
@@ -98,3 +100,43 @@ dialog { border-color: var(--line); background: var(--panel); color: var(--cream
 
 .dialog-title { display: flex; align-items: center; gap: 12px }
 .dialog-title h2 { margin: 0 auto 0 0; font-family: var(--font-heading); font-size: 1.45rem }
+
+/* On a narrow screen, everything is in one column, with the buttons right under the stage. */
+@media (max-width: 860px) and (orientation: portrait), (max-width: 640px) {
+  .page {
+    grid-template: "masthead" "billing" "stage" "controls" "riders" / minmax(0, 1fr);
+    align-content: start;
+    gap: 8px;
+    height: auto;
+    min-height: 100dvh;
+    padding: 6px 10px 20px;
+  }
+
+  .masthead { gap: 0 }
+  .masthead h1 { font-size: clamp(1rem, 5.2vw, 1.9rem) }
+  .masthead button { padding-inline: 8px }
+  .billing { row-gap: 4px }
+  .billing h2 { font-size: 1.1rem }
+  .tip { font-size: 0.85rem; line-height: 1.3 }
+  .stage { --caption-height: 5.4em; grid-template-rows: auto auto; margin-inline: -10px; border-radius: 0; font-size: 0.82rem }
+  .scene { height: min(100vw, 56dvh) }
+}
+
+/* On a phone that's held sideways, the stage stays put while the column beside it scrolls. */
+@media (max-height: 559px) and (min-width: 641px) {
+  .page {
+    grid-template:
+      "stage masthead" auto
+      "stage billing" auto
+      "stage controls" auto
+      "stage riders" 1fr
+      / minmax(0, 1fr) 340px;
+    height: auto;
+    min-height: 100dvh;
+    padding: 8px 12px;
+  }
+
+  .stage { --caption-height: 4.2em; position: sticky; top: 8px; height: calc(100dvh - 16px); font-size: 0.82rem }
+  .masthead h1 { font-size: 1.1rem }
+  .masthead .wide-only { display: none }
+}

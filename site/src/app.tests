@@ -91,3 +91,13 @@ test "the sound stays off after a reload" {
   tab.click("Turn sound on")
   expect tab.is_visible("Turn sound off")
 }
+
+test "the busiest gig fits a phone, either way up" {
+  (width, height) = each((360, 740), (800, 380))
+  tab = open_tab("/")
+  tab.resize(width, height)
+  open_gig(tab, 12)
+  expect not tab.overflows_horizontally(css("html"))
+  stage = tab.bounding_box(css(".stage"))
+  expect stage.y + stage.height <= F64(height)
+}

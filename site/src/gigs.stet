@@ -13,7 +13,7 @@ pub data Gig { key title: Text, tip: Text, farewell: Text, par: Int, level: Leve
 pub const gigs: List<Gig> = [
   Gig {
     title: "Sound Check",
-    tip: "Line the bass up with the door, pivot it and slide it in. Its neck can go out of the open window. Then shut the door.",
+    tip: "The quartet is late. Line the bass up with the door, pivot, and slide it in until its neck is out of the window. Then shut the door.",
     farewell: "There was never going to be a seat for the bassist. You run.",
     par: 6,
     level: Level {

@@ -1,10 +1,10 @@
 /* Its height is fixed, so that the stage doesn't jump as the words change. */
 .caption {
   display: flex;
-  align-items: center;
+  align-items: safe center;
   justify-content: center;
   gap: 10px;
-  height: 3.6em;
+  height: var(--caption-height, 3.6em);
   margin: 0;
   padding: 0 16px;
   overflow-y: auto;

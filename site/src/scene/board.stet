@@ -53,6 +53,7 @@ view Doors() {
 
   for door in @street.cab.doors {
     <DoorLeaf
+      role="presentation"
       door={door}
       street={@street}
       is_open={session.game.position.open.has(door)}

@@ -9,7 +9,7 @@ text { text-anchor: middle; dominant-baseline: central; font-weight: 800 }
 .sign { fill: var(--taxi); font-size: 23px; letter-spacing: 2px }
 
 .door { cursor: pointer; transition: transform 260ms ease-in }
-.door.open { transform: rotate(-90deg) }
+.door.open { transform: rotate(-90deg) scaleX(0.9) }
 .door.sliding.open { transform: translate(196px, 15px) }
 .door.sliding.back.open { transform: translate(-196px, 15px) }
 .reach { fill: transparent }
