@@ -101,3 +101,10 @@ test "the busiest gig fits a phone, either way up" {
   stage = tab.bounding_box(css(".stage"))
   expect stage.y + stage.height <= F64(height)
 }
+
+test "no run of clicks and keys breaks the page" {
+  set_time_limit(120s)
+  tab = open_tab("/")
+  open_gig(tab, each(1, 9, 12))
+  tab.run_random_steps(60)
+}

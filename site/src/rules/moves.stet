@@ -3,7 +3,7 @@ import ./bass { Bass, Motion, Sweep }
 import ./cab { Door }
 import ./cast { Place }
 import ./level { Level, Position, is_clear, is_seated }
-import ./shuffle { Hop, Push, after_hops, shuffle }
+import ./shuffle { Hop, Push, after_hops, is_fair, must_move, shuffle }
 import ./street { Obstacle, Street }
 
 // `swing` shuts a door that's open, and opens one that's shut.
@@ -52,6 +52,24 @@ fn carry(level: Level, position: Position, motion: Motion) -> Outcome {
       and every rider, place in position.places {
         after.places[rider] == place or any hop in hops { hop.rider == rider }
       }
+  }
+
+  // Every hop follows the rider's list, and a move is made only if nobody's left who has to move.
+  spec nudge = push_of(level.street, position, motion)
+  claim if result is :done(_, hops) {
+    (every i, hop in hops {
+      is_fair(hop, level.riders, position.places, nudge, hops[..i])
+    })
+      and every rider in 0..position.places.size {
+        not must_move(rider, position.places, nudge, hops)
+      }
+  }
+
+  // A bag is never knocked off a lap.
+  claim if result is :done(after, _) {
+    every rider, place in position.places {
+      if place is :lap(_) { after.places[rider] == place }
+    }
   }
 
   if level.street.obstacle_to(position.bass.sweep(motion), position.open) is some(obstacle) {

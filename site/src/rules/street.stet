@@ -71,6 +71,8 @@ pub fn Street.obstacle_to(self, sweep: Sweep, open: [Door]) -> Obstacle? {
 // Whether the bass can lie here: in nothing solid, and across nothing but the window, with its
 // neck.
 pub fn Street.fits(self, bass: Bass, open: [Door]) -> Bool {
+  claim if result { not bass.cells().has(@cab.driver) }
+
   bass.cells().all(cell => @obstacle_in(cell) is none)
     and @obstacle_on(bass.waist(), open) is none
     and @obstacle_to_neck(bass.collar(), open) is none
