@@ -81,6 +81,11 @@ dialog { border-color: var(--line); background: var(--panel); color: var(--cream
 .meter dd { margin: 0; color: var(--dim); font: 700 1.5rem / 1.1 ui-monospace, "DejaVu Sans Mono", monospace }
 .meter div:first-child dd { color: #ff8a5c; text-shadow: 0 0 9px #ff5a2c99 }
 
+/* These are shared by several parts of the drawing. */
+svg text { text-anchor: middle; dominant-baseline: central; font-weight: 800 }
+.side-glass { stroke: #27466b; stroke-width: 7; stroke-linecap: round; stroke-dasharray: 76 24 }
+.floor { fill: #231c26 }
+
 /* Each rider has a color of their own, on the stage and in the list. */
 .who-cleo { --coat: #2fd0b0; --skin: #a9683f; --hair: #33202a }
 .who-otis { --coat: #5b9dff; --skin: #8d5636 }

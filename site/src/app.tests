@@ -108,3 +108,13 @@ test "no run of clicks and keys breaks the page" {
   open_gig(tab, each(1, 9, 12))
   tab.run_random_steps(60)
 }
+
+test "going from a crowded cab to a small one leaves no rider or door behind" {
+  tab = open_tab("/")
+  open_gig(tab, 12)
+  expect tab.count(css(".rider")) == 10 and tab.count(css(".door")) == 2
+  click_through(tab, "NN<")
+  open_gig(tab, 1)
+  expect tab.texts(css(".name b")) == ["Cleo", "Otis", "Hazel"] and tab.count(css(".rider")) == 3
+  expect tab.texts(css(".doors button")) == ["Shut door"] and tab.count(css(".arrow")) == 0
+}

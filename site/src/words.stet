@@ -66,7 +66,10 @@ pub fn narrate(level: Level, trial: Trial) -> Text {
     (_, :blocked(obstacle)) => complaint(obstacle)
     (:swing(door), :done(after, _)) => door_news(level, door, after)
     (:swing(door), _) => "The bass is in the way of the {door.name}."
-    (:carry(motion), :done(after, hops)) => shuffle_news(level, motion, trial.before, after, hops)
+    (:carry(motion), :done(after, hops)) => {
+      sentences = hop_news(level, hops) + fold_news(level.street.cab, trial.before, after)
+      if sentences.is_empty() { "You {motion_name(motion)}." } else { sentences.join(" ") }
+    }
     (:carry(motion), _) => stuck_news(level, motion, trial)
   }
 }
@@ -90,36 +93,27 @@ fn door_news(level: Level, door: Door, after: Position) -> Text {
   "The {door.name} shuts."
 }
 
-fn shuffle_news(
-  level: Level,
-  motion: Motion,
-  before: Position,
-  after: Position,
-  hops: [Hop],
-) -> Text {
-  cab = level.street.cab
-  var sentences = List<Text>(), people = List<Text>(), bags = List<Text>()
+// The people share one sentence, and each bag gets its own.
+fn hop_news(level: Level, hops: [Hop]) -> List<Text> {
+  var people = List<Text>(), bags = List<Text>()
   for hop in hops {
     who = level.riders[hop.rider].who
-    place = place_name(cab, hop.to)
+    place = place_name(level.street.cab, hop.to)
     if who.is_bag {
       bags.push("{subject(who)} goes on {place}.")
     } else {
-      people.push(
-        if people.is_empty() { "{who.label} scoots to {place}" } else { "{who.label} to {place}" }
-      )
+      verb = if people.is_empty() { "scoots to" } else { "to" }
+      people.push("{who.label} {verb} {place}")
     }
   }
 
-  if not people.is_empty() { sentences.push("{listing(people)}.") }
-  sentences.append(bags)
-  for cell in after.folded {
-    if not before.folded.has(cell) {
-      sentences.push("{capitalized(place_name(cab, :spot(cell)))} folds.")
-    }
-  }
+  if people.is_empty() { bags } else { ["{listing(people)}."] + bags }
+}
 
-  if sentences.is_empty() { "You {motion_name(motion)}." } else { sentences.join(" ") }
+fn fold_news(cab: Cab, before: Position, after: Position) -> List<Text> {
+  folding =
+    cab.seats.filter(seat => after.folded.has(seat.cell) and not before.folded.has(seat.cell))
+  folding.map(seat => "Seat {seat.letter} folds.")
 }
 
 fn stuck_news(level: Level, motion: Motion, trial: Trial) -> Text {

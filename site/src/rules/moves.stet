@@ -1,7 +1,6 @@
 // What comes of a move.
-import ./bass { Bass, Motion, Sweep }
+import ./bass { Bass, Motion }
 import ./cab { Door }
-import ./cast { Place }
 import ./level { Level, Position, is_clear, is_seated }
 import ./shuffle { Hop, Push, after_hops, is_fair, must_move, shuffle }
 import ./street { Obstacle, Street }

@@ -1,5 +1,5 @@
 import ./cab { Cab }
-import ./cast { Rider }
+import ./cast { Place, Rider }
 import ./game { Game }
 import ./grid { Area, Cell, Side }
 

@@ -1,6 +1,6 @@
 // Who scoots where when the bass comes through. Riders are numbered by their order in the level,
 // and `places` says where each of them was before the move.
-import ./cast { Place, Rider, are_distinct }
+import ./cast { Place, Rider }
 import ./grid { Cell }
 
 // What one motion of the bass does to the cabin. Whoever is on a `touched` square has to move.

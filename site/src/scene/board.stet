@@ -4,9 +4,10 @@ import ./carried { CarriedBass }
 import ./chain { Chain }
 import ./crowd { Crowd, Ranking }
 import ./curb { Curb }
+import ./doors { DoorLeaf }
 import ./figures { Bassist }
 import ./geometry { frame }
-import ./taxi { DoorLeaf, Taxi }
+import ./taxi { Taxi }
 
 pub view Board() {
   live street = session.game.level.street
@@ -41,7 +42,7 @@ pub view Board() {
       <Ranking rider={session.game.level.riders[index]}/>
     }
     if session.game.is_won() {
-      <g transform="translate({@area.x} {@area.bottom() - 50.0})">
+      <g transform="translate({@area.x} {@area.bottom() - 150.0})">
         <g class="runner"><Bassist/></g>
       </g>
     }

@@ -11,6 +11,6 @@
 .arrow { filter: drop-shadow(0 0 3px #000) }
 
 .protest path { fill: #c62f2a; stroke: #fff; stroke-width: 2.5 }
-.protest text { fill: #fff; font-size: 17px; font-weight: 800; text-anchor: middle; dominant-baseline: central }
+.protest text { fill: #fff; font-size: 17px }
 
 @keyframes fade { 0%, 50% { opacity: 1 } }

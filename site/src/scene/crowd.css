@@ -1,5 +1,3 @@
-text { text-anchor: middle; dominant-baseline: central; font-weight: 800 }
-
 .rider { transition: transform 280ms ease-in-out var(--delay); cursor: help }
 .size { transition: scale 280ms var(--delay) }
 .bounce { translate: 0 -3px }

@@ -4,7 +4,7 @@
 .hair { fill: var(--hair) }
 .ink { fill: #1b1420 }
 .line { fill: none; stroke: #1b1420; stroke-width: 2.2; stroke-linecap: round }
-.mark { fill: #1b1420; font-size: 15px; font-weight: 800; text-anchor: middle; dominant-baseline: central }
+.mark { fill: #1b1420; font-size: 15px }
 .portrait { flex: none; border-radius: 7px; background: var(--cream); width: var(--portrait, 32px); height: var(--portrait, 32px) }
 
 .eyes { transform-origin: 0 -8px; animation: blink 5s var(--blink, 0s) infinite }

@@ -1,0 +1,72 @@
+// The doors, and the window that's rolled down.
+import ../rules/cab { Door }
+import ../rules/street { Street }
+import ./geometry { bearing, center, midpoint }
+
+// In a door's own frame, the way out is down and the hinge is on the right.
+view DoorFrame(door: Door, children: view()) {
+  at = center(door.cell)
+
+  <g transform="translate({at.x} {at.y}) rotate({bearing(door.side) - 180.0}) scale({mirror(door)} 1)">
+    children()
+  </g>
+}
+
+fn mirror(door: Door) -> Int {
+  if door.hanging == :hinged(door.side.clockwise) { -1 } else { 1 }
+}
+
+fn door_width(door: Door) -> F64 {
+  if door.hanging is :sliding { 200.0 } else { 100.0 }
+}
+
+pub view Sill(door: Door) {
+  <DoorFrame door={door}>
+    <rect class="floor" x="-47" y="46" width={door_width(door) - 6.0} height="24"/>
+    <path class="tread" d="M-42 57h{door_width(door) - 16.0}M-42 64h{door_width(door) - 16.0}"/>
+  </DoorFrame>
+}
+
+pub view DoorLeaf(door: Door, street: Street, is_open: Bool, ...g) {
+  width = door_width(door)
+  slides_back = street.cab.has_trunk and door.cell.x > 0
+
+  <DoorFrame door={door}>
+    <g transform="translate({width - 50.0} 59)">
+      <g
+        class="door"
+        class.open={is_open}
+        class.sliding={door.hanging is :sliding}
+        class.back={slides_back}
+        ...
+      >
+        <rect class="reach" x={-width} y="-20" width={width} height="44"/>
+        <rect class="leaf" x={2.0 - width} y="-9" width={width - 4.0} height="18" rx="6"/>
+        if door.fills(street.window) {
+          // Mirroring this again keeps its label readable.
+          <g transform="translate(-50 0) scale(1 {mirror(door)})"><OpenWindow/></g>
+        } else {
+          <path class="side-glass" d="M{12.0 - width} 0h{width - 24.0}"/>
+        }
+      </g>
+    </g>
+  </DoorFrame>
+}
+
+// The open window, where it's in the side of the cab and not in a door.
+pub view SideWindow(street: Street) {
+  edge = street.window
+  at = midpoint(edge)
+  degrees = if edge.first.y == edge.second.y { -90 } else { 0 }
+  outward = if street.cab.cabin.has(edge.first) { 9 } else { -9 }
+
+  <g transform="translate({at.x} {at.y}) rotate({degrees}) translate(0 {outward})"><OpenWindow/></g>
+}
+
+view OpenWindow() {
+  <g class="window">
+    <rect x="-38" y="-10" width="76" height="20" rx="4"/>
+    <path d="M-38-12v24M38-12v24"/>
+    <text>"window"</text>
+  </g>
+}
