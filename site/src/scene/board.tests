@@ -1,0 +1,44 @@
+import test_tabs { BrowserTab, css, open_tab, wait }
+import ../helpers { click_through, open_gig }
+
+with test_tabs
+
+// Where the middle of something is drawn, in half squares from the middle of seat A. An edge
+// between two squares has one odd coordinate.
+fn drawn_at(tab: BrowserTab, selector: Str) -> (Int, Int) {
+  wait(2s)
+  seat = tab.bounding_boxes(css(".cushion"))[0]
+  box = tab.bounding_box(css(selector))
+  half_square = seat.height / 0.9 / 2.0
+  x = (box.x + box.width / 2.0 - seat.x - seat.width / 2.0) / half_square
+  y = (box.y + box.height / 2.0 - seat.y - seat.height / 2.0) / half_square
+  (x.round().to_int_clamped(-99, 99), y.round().to_int_clamped(-99, 99))
+}
+
+test "the window, the doors and the seatbacks are drawn on the edges where the rules have them" {
+  tab = open_tab("/")
+  open_gig(tab, 7)
+  expect drawn_at(tab, ".window") == (2, -1)
+
+  // The wagon's window is in its tailgate, which is hinged on the far side.
+  open_gig(tab, 6)
+  expect drawn_at(tab, ".window") == (-2, 1)
+  click_through(tab, "1")
+  expect drawn_at(tab, ".window") == (-1, 2) and drawn_at(tab, ".door.open") == (3, 6)
+
+  // The van's one folding seat is G.
+  open_gig(tab, 10)
+  expect drawn_at(tab, ".seatback.folds") == (1, 4)
+}
+
+test "a bag shows whose laps it wants, and then travels with its holder" {
+  tab = open_tab("/")
+  open_gig(tab, 3)
+  expect tab.count(css(".rider.who-snare .tag .who-cleo + .who-otis")) == 1
+  click_through(tab, "NE>N")
+  expect drawn_at(tab, ".rider.who-cleo") == (0, 0) and drawn_at(tab, ".rider.who-snare") == (1, 0)
+  click_through(tab, "N")
+  expect tab.texts(css(".name small")) == ["seat D", "seat E", "seat B", "Cleo's lap"]
+  expect drawn_at(tab, ".rider.who-cleo") == (2, 2) and drawn_at(tab, ".rider.who-snare") == (3, 2)
+  expect drawn_at(tab, ".driver") == (4, 0)
+}
