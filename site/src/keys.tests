@@ -35,3 +35,19 @@ test "keys don't move the bass while the help is open" {
   tab.press("down")
   expect tab.texts(css(".meter dd"))[0] == "1" and tab.is_visible("You slide down.")
 }
+
+test "each key moves the bass its own way" {
+  (key, pose) = each(
+    ("q", "translate(0px, 300px) rotate(180deg)"),
+    ("a", "translate(-100px, 300px) rotate(270deg)"),
+    ("left", "translate(-100px, 300px) rotate(270deg)"),
+    ("s", "translate(0px, 400px) rotate(270deg)"),
+  )
+  tab = open_tab("/")
+
+  // The door has to be shut, or it would stop the pivot.
+  tab.press("1")
+  tab.press("d")
+  tab.press(key)
+  expect tab.attribute(css(".bass"), "style") == "transform: {pose};"
+}

@@ -42,3 +42,13 @@ test "a bag shows whose laps it wants, and then travels with its holder" {
   expect drawn_at(tab, ".rider.who-cleo") == (2, 2) and drawn_at(tab, ".rider.who-snare") == (3, 2)
   expect drawn_at(tab, ".driver") == (4, 0)
 }
+
+test "a bag's arrow points to where its holder will be, and not to where they are" {
+  tab = open_tab("/")
+  open_gig(tab, 3)
+  click_through(tab, "NE>")
+  tab.hover("Slide up")
+
+  // Cleo is in B, and is about to take the snare's own seat.
+  expect drawn_at(tab, ".arrow.who-snare .head").0 == 0
+}

@@ -80,3 +80,11 @@ test "a drag is dropped if Undo moves the bass from under it" {
   tab.pointer_up()
   expect moves(tab) == "0" and is_drawn_at(tab, "translate(-100px, 300px) rotate(270deg)")
 }
+
+test "a touch that's interrupted makes no move" {
+  tab = open_tab("/")
+  tab.finger_down(board, -60.0, 300.0)
+  tab.finger_move(board, 20.0, 300.0)
+  tab.cancel_touch()
+  expect moves(tab) == "0" and is_drawn_at(tab, "translate(-100px, 300px) rotate(270deg)")
+}
