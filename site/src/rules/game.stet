@@ -32,6 +32,7 @@ pub fn Game.play(edit self, move: Move) -> Outcome {
   }
 
   claim identical(@level, old @level)
+  claim result == attempt(@level, old @position, move)
 
   outcome = @preview(move)
   if outcome is :done(after, _) {

@@ -93,6 +93,9 @@ fn swing(level: Level, position: Position, door: Door) -> Outcome {
   claim if result is :done(after, _) { is_clear(level, after) }
   claim if result is :done(after, _) and is_seated(level, position) { is_seated(level, after) }
 
+  // A door moves nobody, and nothing but the doors.
+  claim if result is :done(after, _) { after == Position { ..position, open: after.open } }
+
   street = level.street
   open = street.cab.doors.filter(other => position.open.has(other) != (other == door))
   if is_in_swing(street, position.bass, door) or not street.fits(position.bass, open) {
