@@ -1,0 +1,43 @@
+import test_tabs { BrowserTab, css, open_tab }
+import ../gigs { gigs }
+import ../helpers { click_through, expected_marks, open_gig, read_marks, who_is }
+
+with test_tabs
+
+fn row(index: Int) -> Text { ".riders ul > li:nth-child({index + 1})" }
+
+fn chips(tab: BrowserTab, index: Int) -> List<Text> { read_marks(tab, "{row(index)} .wish") }
+
+test "the chips show a seat's letter, the driver's wheel or the face of a lap's owner" {
+  tab = open_tab("/")
+  open_gig(tab, 8)
+  expect List.filled_by(7, index => chips(tab, index).join(" "))
+    == ["E H C", "D G B", "E D H", "F D H", "@ F G E", "Cleo Hazel", "Junior"]
+}
+
+test "in every gig, the list reads downward in the riders' order, and across in their choices'" {
+  set_time_limit(120s)
+  tab = open_tab("/")
+  for number, gig in gigs {
+    open_gig(tab, number + 1)
+    riders = gig.level.riders
+    expect tab.texts(css(".riders .name b")) == riders.map(rider => "{rider.who.label}")
+    rows = tab.bounding_boxes(css(".riders ul > li"))
+    for index, rider in riders {
+      expect index == 0 or rows[index - 1].y + rows[index - 1].height <= rows[index].y
+      expect who_is(tab, "{row(index)} > .portrait .figure") == rider.who
+      expect chips(tab, index) == expected_marks(gig.level, index)
+    }
+  }
+}
+
+test "a choice that's closed keeps its place among the chips, and is the one that's marked" {
+  tab = open_tab("/")
+  open_gig(tab, 9)
+  click_through(tab, "NW>NNE")
+
+  // Cleo is in G, and C has folded.
+  expect chips(tab, 0) == ["G", "E", "C"]
+  expect tab.texts(css("{row(0)} .current .chip")) == ["G"]
+  expect tab.texts(css("{row(0)} .closed:not(.current) .chip")) == ["C"]
+}
