@@ -1,6 +1,6 @@
 // Who scoots where when the bass comes through. Riders are numbered by their order in the level,
 // and `places` says where each of them was before the move.
-import ./cast { Place, Rider }
+import ./cast { Place, Rider, are_distinct }
 import ./grid { Cell }
 
 // What one motion of the bass does to the cabin. Whoever is on a `touched` square has to move.
@@ -62,13 +62,37 @@ pub fn shuffle(riders: [Rider], places: [Place], push: Push) -> Shuffle {
     every rider in 0..places.size { not must_move(rider, places, push, result.hops) }
   }
 
+  // Everyone waits their turn, including a rider who then finds that there's nowhere to go.
+  claim if are_distinct(places) {
+    (every i, hop in result.hops { has_turn(hop.rider, places, push, result.hops[..i]) })
+      and if result.stuck is some(rider) { has_turn(rider, places, push, result.hops) }
+  }
+
+  // No chain goes round for ever.
+  claim terminates
+
   var hops = List<Hop>()
   while next_to_move(places, push, hops) is some(rider) {
     invariant every i, hop in hops { is_fair(hop, riders, places, push, hops[..i]) }
+    invariant if are_distinct(places) {
+      every i, hop in hops { has_turn(hop.rider, places, push, hops[..i]) }
+    }
+
+    invariant if are_distinct(places) {
+      every other, place in places {
+        if is_taken(place, hops) and not has_moved(other, hops) { is_bumped(other, places, hops) }
+      }
+    }
+
+    invariant hops.all_distinct(hop => hop.rider)
+    decreases places.size - hops.size
 
     choice = riders[rider].wishes.first_where(wish => snag(rider, wish, places, push, hops) is none)
     to = choice else return Shuffle { hops, stuck: rider }
     hops.push(Hop { rider, to })
+
+    // Nobody moves twice, so there can't be more hops than riders.
+    proof pigeonhole_in_range(hops, hop => hop.rider, 0, places.size)
   }
 
   Shuffle { hops }
@@ -90,6 +114,24 @@ pub spec fn must_move(rider: Int, places: [Place], push: Push, earlier: [Hop]) -
     and (every hop in earlier { hop.rider != rider })
     and ((any cell in push.touched { places[rider] == :spot(cell) })
       or (any hop in earlier { hop.to == places[rider] }))
+}
+
+// The latest hop landed on this rider, who hasn't moved yet.
+spec fn is_bumped(rider: Int, places: [Place], earlier: [Hop]) -> Bool {
+  0 <= rider < places.size
+    and earlier.size > 0
+    and earlier[earlier.size - 1].to == places[rider]
+    and every hop in earlier { hop.rider != rider }
+}
+
+// Whoever was just bumped goes next. Once a chain has ended, it's whoever is highest on the list
+// of those who still have to move.
+pub spec fn has_turn(rider: Int, places: [Place], push: Push, earlier: [Hop]) -> Bool {
+  if any other in 0..places.size { is_bumped(other, places, earlier) } {
+    is_bumped(rider, places, earlier)
+  } else {
+    every other in 0..rider { not must_move(other, places, push, earlier) }
+  }
 }
 
 pub spec fn is_available(

@@ -45,6 +45,14 @@ test "one chain finishes before the next begins" {
   expect seating(riders, push_onto([0, 1])) == [seat(2), seat(4), seat(3)]
 }
 
+test "riders go in the order of the list, unless one is bumped before their turn" {
+  riders = [person(:cleo, 2, [0]), person(:otis, 1, [3, 4]), person(:hazel, 0, [3, 4])]
+  places = riders.map(rider => rider.start)
+  brush = Push { ..push_onto([5]), touched: [cell(0), cell(1), cell(2)] }
+  expect shuffle(riders, places, brush).hops.map(hop => hop.rider) == [0, 2, 1]
+  expect shuffle(riders, places, push_onto([0, 1])).hops.map(hop => hop.rider) == [1, 2]
+}
+
 test "someone whom a pivot only brushes has to move, but their seat is free for another" {
   riders = [person(:cleo, 0, [0, 1]), person(:otis, 1, [0])]
   expect seating(riders, Push { ..push_onto([5]), touched: [cell(0)] }) == [seat(1), seat(0)]
