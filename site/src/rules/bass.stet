@@ -23,7 +23,11 @@ pub fn Bass.base(self) -> Cell { @middle.toward(@heading.opposite) }
 
 pub fn Bass.neck(self) -> Cell { @middle.toward(@heading) }
 
-pub fn Bass.cells(self) -> List<Cell> { [@base(), @middle, @neck()] }
+pub fn Bass.cells(self) -> List<Cell> {
+  claim every cell: Cell { result.has(cell) == lies_on(self, cell.x, cell.y) }
+
+  [@base(), @middle, @neck()]
+}
 
 // The edge that the body lies across.
 pub fn Bass.waist(self) -> Edge { @middle.edge(@heading.opposite) }
@@ -32,6 +36,8 @@ pub fn Bass.waist(self) -> Edge { @middle.edge(@heading.opposite) }
 pub fn Bass.collar(self) -> Edge { @middle.edge(@heading) }
 
 pub fn Bass.after(self, motion: Motion) -> Bass {
+  claim is_carried(self, motion, result)
+
   match motion {
     :slide(side) => Bass { ..self, middle: @middle.toward(side) }
     :pivot(:clockwise) => Bass { ..self, heading: @heading.clockwise }
@@ -50,6 +56,27 @@ pub fn Bass.sweep(self, motion: Motion) -> Sweep {
   claim every cell in end.cells() { result.cells.has(cell) }
   claim result.edges.has(end.waist())
   claim result.edges.has(end.collar()) or result.threaded == end.collar()
+
+  // It has no other squares but a pivot's corners, and it crosses a line just when the bass passes
+  // over the squares on both sides of it.
+  claim every cell: Cell { result.cells.has(cell) == sweeps(self, end, cell.x, cell.y) }
+  claim every cell: Cell {
+    every side: Side {
+      if cell.edge(side) returns edge {
+        (result.edges.has(edge) or result.threaded == edge) == crosses(self, end, cell, side)
+      }
+    }
+  }
+
+  // Only a lengthwise slide threads a line, and it's one that the body doesn't cross.
+  claim if result.threaded is some(edge) {
+    not result.edges.has(edge)
+      and if motion == :slide(@heading) {
+        edge == end.collar()
+      } else {
+        motion == :slide(@heading.opposite) and edge == @collar()
+      }
+  }
 
   moved = @after(motion)
   match motion {
@@ -76,4 +103,43 @@ pub fn Bass.sweep(self, motion: Motion) -> Sweep {
 // The four edges that meet at the corner between two sides of a square.
 fn around(cell: Cell, one: Side, other: Side) -> List<Edge> {
   [cell.edge(one), cell.edge(other), cell.toward(one).edge(other), cell.toward(other).edge(one)]
+}
+
+// The rest of this file says the same in plain coordinates.
+
+// A slide goes one square the way that it's sent, and a pivot turns a quarter on the spot.
+pub spec fn is_carried(from: Bass, motion: Motion, to: Bass) -> Bool {
+  step = (to.middle.x - from.middle.x, to.middle.y - from.middle.y)
+  (dx, dy) = (from.heading.dx, from.heading.dy)
+  match motion {
+    :slide(:north) => step == (0, -1) and to.heading == from.heading
+    :slide(:east) => step == (1, 0) and to.heading == from.heading
+    :slide(:south) => step == (0, 1) and to.heading == from.heading
+    :slide(:west) => step == (-1, 0) and to.heading == from.heading
+    :pivot(:clockwise) => step == (0, 0) and (to.heading.dx, to.heading.dy) == (-dy, dx)
+    :pivot(:counterclockwise) => step == (0, 0) and (to.heading.dx, to.heading.dy) == (dy, -dx)
+  }
+}
+
+// Whether a square is the middle one, or that far from it in either direction.
+spec fn is_in_line(middle: Cell, dx: Int, dy: Int, x: Int, y: Int) -> Bool {
+  offset = (x - middle.x, y - middle.y)
+  offset == (0, 0) or offset == (dx, dy) or offset == (-dx, -dy)
+}
+
+pub spec fn lies_on(bass: Bass, x: Int, y: Int) -> Bool {
+  is_in_line(bass.middle, bass.heading.dx, bass.heading.dy, x, y)
+}
+
+// The bass ends on this square, or turns through it on the diagonal between its two headings.
+pub spec fn sweeps(from: Bass, to: Bass, x: Int, y: Int) -> Bool {
+  (dx, dy) = (from.heading.dx + to.heading.dx, from.heading.dy + to.heading.dy)
+  lies_on(to, x, y) or (from.heading != to.heading and is_in_line(from.middle, dx, dy, x, y))
+}
+
+// The bass passes over both this square and its neighbor on that side.
+pub spec fn crosses(from: Bass, to: Bass, cell: Cell, side: Side) -> Bool {
+  (x, y) = (cell.x + side.dx, cell.y + side.dy)
+  (lies_on(from, cell.x, cell.y) or sweeps(from, to, cell.x, cell.y))
+    and (lies_on(from, x, y) or sweeps(from, to, x, y))
 }

@@ -68,6 +68,9 @@ pub fn shuffle(riders: [Rider], places: [Place], push: Push) -> Shuffle {
       and if result.stuck is some(rider) { has_turn(rider, places, push, result.hops) }
   }
 
+  // A bag that's on a lap is never asked to move.
+  claim every hop in result.hops { places[hop.rider] is :spot(_) }
+
   // No chain goes round for ever.
   claim terminates
 
