@@ -38,6 +38,14 @@ test "the neck fits through the window, and the body doesn't" {
   expect obstacle(0, 1, :south, :slide(:north)) == :window
 }
 
+test "a seatback that doesn't fold keeps the neck from the window behind it" {
+  behind_seat = Street { ..street, window: Cell { x: 0, y: 1 }.edge(:west) }
+  expect behind_seat.obstacle_to_neck(behind_seat.window, []) == :seatback
+
+  behind_folding_seat = Street { ..behind_seat, cab: Cab([">.D", "ff>", ">>>"], [door]) }
+  expect behind_folding_seat.obstacle_to_neck(behind_seat.window, []) is none
+}
+
 test "a fixed seatback, the driver and the street furniture all stop the bass" {
   expect obstacle(0, 1, :north, :slide(:east)) == :seatback
   expect obstacle(3, 4, :north, :slide(:east)) == :prop(:hydrant)
