@@ -61,6 +61,12 @@ pub fn Cab.seat_at(self, cell: Cell) -> Seat? { @seats.first_where(seat => seat.
 
 // The squares of the seats that fold when the bass crosses these edges.
 pub fn Cab.folded_by(self, edges: [Edge]) -> List<Cell> {
+  claim every cell: Cell {
+    result.has(cell) == any seat in @seats {
+      seat.cell == cell and seat.folds and edges.has(cell.edge(seat.back))
+    }
+  }
+
   @seats.filter(seat => seat.folds and edges.has(seat.cell.edge(seat.back))).map(seat => seat.cell)
 }
 

@@ -41,6 +41,20 @@ pub spec fn is_seated(level: Level, position: Position) -> Bool {
     }
 }
 
+// Only the cab's own doors are open.
+pub spec fn has_own_doors(level: Level, position: Position) -> Bool {
+  every door in position.open { level.street.cab.doors.has(door) }
+}
+
+// A folded seat stays down, and a bag is never knocked off a lap.
+pub spec fn stays_put(earlier: Position, later: Position) -> Bool {
+  (every cell in earlier.folded { later.folded.has(cell) })
+    and later.places.size == earlier.places.size
+    and every rider, place in earlier.places {
+      if place is :lap(_) { later.places[rider] == place }
+    }
+}
+
 pub fn Level.allows(self, position: Position) -> Bool {
   claim result == (is_clear(self, position) and is_seated(self, position))
 

@@ -1,7 +1,6 @@
-import ./cab { Cab }
-import ./cast { Place, Rider }
+import ./cast { Rider, Who }
 import ./game { Game }
-import ./grid { Area, Cell, Side }
+import ./grid { Area, Side }
 
 const door = Door { name: "door", cell: Cell { x: 0, y: 2 }, side: :south, hanging: :hinged(:east) }
 const far_window = Cell { x: 0, y: 0 }.edge(:north)
@@ -76,6 +75,24 @@ test "a move that leaves someone with nowhere to go says who it is" {
   level = level_with(0, 4, :north, [cleo, otis])
   outcome = attempt(level, level.start(), :carry(:slide(:north)))
   expect outcome == :stuck(1, [Hop { rider: 0, to: spot(1, 2) }])
+}
+
+test "a chain can run through every seat in the cab" {
+  seats = [
+    spot(0, 2), spot(0, 1), spot(0, 0), spot(1, 0), spot(1, 1), spot(1, 2), spot(2, 2), spot(2, 1),
+  ]
+  riders =
+    List.filled_by(7, i => Rider { who: Who.all[i], start: seats[i], wishes: [seats[i + 1]] })
+  expect after(level_with(0, 4, :north, riders), [:carry(:slide(:north))]).places == seats[1..]
+}
+
+test "a swing leaves the other door as it was" {
+  front = Door { ..door, name: "front door", cell: Cell { x: 2, y: 2 } }
+  var level = level_with(0, 5, :east)
+  level.street.cab.doors.push(front)
+  expect after(level, [:swing(door)]).open == [front]
+  expect after(level, [:swing(front)]).open == [door]
+  expect after(level, [:swing(front), :swing(door), :swing(front)]).open == [front]
 }
 
 test "a game counts the moves that are made, and takes them back one at a time" {

@@ -63,6 +63,8 @@ pub fn Street.obstacle_to_neck(self, edge: Edge, open: [Door]) -> Obstacle? {
 
 // Nothing stands anywhere that a motion passes over.
 pub spec fn is_passable(street: Street, sweep: Sweep, open: [Door]) -> Bool {
+  opaque
+
   (every edge in sweep.edges { street.obstacle_on(edge, open) is none })
     and (if sweep.threaded is some(edge) { street.obstacle_to_neck(edge, open) is none })
     and every cell in sweep.cells { street.obstacle_in(cell) is none }
