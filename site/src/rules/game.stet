@@ -1,5 +1,5 @@
 // One try at a level. Its fields can only be changed here, so no handler can break the rules.
-import ./level { Level, Position, is_clear, is_seated }
+import ./level { Level, Position, has_own_doors, is_clear, is_seated, stays_put }
 import ./moves { Move, Outcome, attempt }
 
 // `past` has the position before each move so far.
@@ -10,8 +10,19 @@ pub type Game {
 }
   claim is_clear(@level, @position) and is_seated(@level, @position)
   claim every earlier in @past { is_clear(@level, earlier) and is_seated(@level, earlier) }
+  claim has_own_doors(@level, @position)
+    and every earlier in @past { has_own_doors(@level, earlier) }
+
+  // Nothing but Undo raises a seat, or takes a bag off a lap, however long ago it went there.
+  claim every earlier in @past { stays_put(earlier, @position) }
+  claim every i, later in @past {
+    every earlier in @past[..i] { stays_put(earlier, later) }
+  }
 
 pub fn Game.new(take level: Level) -> Game {
+  claim identical(result.level, old level) and result.past.is_empty()
+  claim result.position == result.level.start()
+
   position = level.start()
   if not level.allows(position) { panic("this level starts by breaking the rules") }
   Game { level, position, past: [] }
@@ -49,6 +60,8 @@ pub fn Game.undo(edit self) {
   } else {
     old @past == @past + [@position]
   }
+
+  claim identical(@level, old @level)
 
   if @past.pop() is some(earlier) { @position = earlier }
 }

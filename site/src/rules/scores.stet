@@ -9,6 +9,7 @@ pub fn Scores.record(edit self, title: Str, moves: Int) {
   // A worse try never replaces a better one, and no other gig's score is touched.
   claim @best.get(title) == min(moves, (old @best).get(title) else moves)
   claim every other, score in old @best { other == title or @best.get(other) == score }
+  claim every other, _ in @best { other == title or (old @best).has(other) }
 
   if @best.get(title) is some(best) and best <= moves { return }
   @best[title] = moves
@@ -16,6 +17,10 @@ pub fn Scores.record(edit self, title: Str, moves: Int) {
 
 // Par earns three stars, and up to half as many moves again earns two.
 pub fn stars(moves: Int, par: Int) -> Int {
+  claim if par >= 0 {
+    1 <= result <= 3 and (result == 3) == (moves <= par) and (result >= 2) == (2 * moves <= 3 * par)
+  }
+
   if moves <= par { return 3 }
   if moves <= par + par / 2 { 2 } else { 1 }
 }
