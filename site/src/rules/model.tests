@@ -195,3 +195,33 @@ pub fn is_finished(level: Level, world: World) -> Bool {
     and (is_within(world.along(2), cabin.from, cabin.to, 0) or world.along(1) == window(level))
     and not world.open.has(true)
 }
+
+// The fewest moves to a finish, from each world that play can reach and that still has one. The
+// game's search goes forward from a position, and this goes backward from all the finishes.
+pub fn moves_left(level: Level) -> Map<World, Int> {
+  var worlds = Set.of([first_world(level)]), sources = Map<World, List<World>>(), next = 0
+  while next < worlds.size {
+    world = copy worlds.key_at(next)
+    next += 1
+    for after in all_moves(level).filter_map(move => next_world(level, world, move)) {
+      worlds.add(after)
+      sources.get_or_insert(after, []).push(world)
+    }
+  }
+
+  var left = Map<World, Int>(), ring = worlds.keys().filter(world => is_finished(level, world))
+  var distance = 0
+  while not ring.is_empty() {
+    var outer = List<World>()
+    for world in ring {
+      if left.has(world) { continue }
+      left[world] = distance
+      if sources.get(world) is some(earlier) { outer.extend(earlier) }
+    }
+
+    ring = outer
+    distance += 1
+  }
+
+  left
+}
