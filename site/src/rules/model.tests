@@ -10,8 +10,15 @@ import ./moves { Move }
 // Points are counted in half squares, so the line between two squares has one odd coordinate.
 type Point = (Int, Int)
 
-// `ahead` is half a square toward the neck. `down` goes by the cab's seats, and `open` by its doors.
-pub data World { middle: Point, ahead: Point, places: List<Place>, down: List<Bool>, open: List<Bool> }
+// `ahead` is half a square toward the neck. `down` goes by the cab's seats, and `open` by its
+// doors.
+pub data World {
+  middle: Point,
+  ahead: Point,
+  places: List<Place>,
+  down: List<Bool>,
+  open: List<Bool>,
+}
 
 table half_step(side: Side) -> Point {
   :north => (0, -1)
@@ -76,7 +83,8 @@ fn doorway(door: Door) -> List<Point> {
 
 fn doorstep(door: Door) -> Point { shifted(point(door.cell), half_step(door.side), times: 2) }
 
-// Whether something stops the bass at a point. `is_neck` says that only the neck gets there, end on.
+// Whether something stops the bass at a point. `is_neck` says that only the neck gets there, end
+// on.
 fn is_solid(level: Level, open: [Bool], at: Point, is_neck: Bool) -> Bool {
   (street, cab) = (level.street, level.street.cab)
   is_inside = is_within(at, cab.cabin.from, cab.cabin.to, 0)
