@@ -91,7 +91,15 @@ pub fn Street.obstacle_to(self, sweep: Sweep, open: [Door]) -> Obstacle? {
 // Whether the bass can lie here: in nothing solid, and across nothing but the window, with its
 // neck.
 pub fn Street.fits(self, bass: Bass, open: [Door]) -> Bool {
+  spec waist = bass.waist()
+  spec collar = bass.collar()
   claim if result { not bass.cells().has(@cab.driver) }
+  claim result
+    == ((every cell in bass.cells() { @obstacle_in(cell) is none })
+      and is_unbarred(self, waist, open)
+      and is_unbarred(self, collar, open)
+      and not is_walled(self, waist, open)
+      and (collar == @window or not is_walled(self, collar, open)))
 
   bass.cells().all(cell => @obstacle_in(cell) is none)
     and @obstacle_on(bass.waist(), open) is none
