@@ -35,6 +35,31 @@ test "a move that's made during a search calls it off" {
   expect tab.texts(css(".caption > *")) == ["You slide right."] and tab.count(css(".hinted")) == 0
 }
 
+test "no hint outlasts the position that it was for, whether it was found or still being sought" {
+  tab = open_tab("/")
+  open_gig(tab, 12)
+  tab.press("right")
+  if each(true, false) {
+    _ = ask_for_hint(tab)
+    expect tab.count(css(".hinted")) == 1
+  } else {
+    tab.press("h")
+    expect tab.is_visible("Thinking…")
+  }
+
+  match each("move", "undo", "restart", "other gig") {
+    "move" => tab.press("left")
+    "undo" => tab.press("z")
+    "restart" => tab.press("shift+r")
+    else => open_gig(tab, 1)
+  }
+
+  wait(5s)
+  expect tab.count(css(".caption .hint, .hinted")) == 0 and not tab.is_visible("Thinking…")
+  par = tab.texts(css(".meter dd"))[1]
+  expect ask_for_hint(tab).ends_with("You can finish in {par} moves.")
+}
+
 test "a hint in a lost game offers to undo back to where it can be won" {
   tab = open_tab("/")
   open_gig(tab, 9)

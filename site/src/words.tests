@@ -33,3 +33,19 @@ expect told(8, "NW>NNE").ends_with("The sax case goes on Hazel's lap. Seat C fol
 // Hazel would take D, which sends Otis to H, which is Cleo's.
 expect told(4, "WW>N")
   == "Cleo has nowhere to go: seat F is under the bass and seat D was just taken. So nobody moves."
+
+test "a hint names the first move of its route, and counts them all" {
+  level = gigs[1].level
+  hint = Advice.route(moves_of(level, "2<N"))
+  expect advice_text(hint, level.start()) == "Shut the front door. You can finish in 3 moves."
+  expect advice_text(hint, Position { ..level.start(), open: [] })
+    == "Open the front door. You can finish in 3 moves."
+
+  orders = ["N", "E", "S", "W", ">", "<"].map(step => {
+    advice_text(:route(moves_of(level, step)), level.start())
+      .replace(". You can finish in 1 move.", "")
+  })
+
+  expect orders.join(", ")
+    == "Slide up, Slide right, Slide down, Slide left, Pivot clockwise, Pivot counterclockwise"
+}

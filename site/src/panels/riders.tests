@@ -41,3 +41,13 @@ test "a choice that's closed keeps its place among the chips, and is the one tha
   expect tab.texts(css("{row(0)} .current .chip")) == ["G"]
   expect tab.texts(css("{row(0)} .closed:not(.current) .chip")) == ["C"]
 }
+
+test "the driver's seat is struck out, and so is a seat for as long as the bass is on it" {
+  tab = open_tab("/")
+  click_through(tab, "E>NN")
+  expect tab.texts(css(".closed:not(.current) .sr-only")) == ["seat A (under the bass)"]
+  click_through(tab, "S")
+  expect tab.count(css(".closed:not(.current)")) == 0
+  open_gig(tab, 8)
+  expect read_marks(tab, "{row(4)} .closed:not(.current)") == ["@"]
+}
