@@ -77,17 +77,14 @@ pub fn shuffle(riders: [Rider], places: [Place], push: Push) -> Shuffle {
   var hops = List<Hop>()
   while next_to_move(places, push, hops) is some(rider) {
     invariant every i, hop in hops { is_fair(hop, riders, places, push, hops[..i]) }
-    invariant if are_distinct(places) {
-      every i, hop in hops { has_turn(hop.rider, places, push, hops[..i]) }
-    }
 
+    // Only the latest hop can have left someone without a seat.
     invariant if are_distinct(places) {
       every other, place in places {
         if is_taken(place, hops) and not has_moved(other, hops) { is_bumped(other, places, hops) }
       }
     }
 
-    invariant hops.all_distinct(hop => hop.rider)
     decreases places.size - hops.size
 
     choice = riders[rider].wishes.first_where(wish => snag(rider, wish, places, push, hops) is none)

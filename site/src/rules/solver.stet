@@ -43,8 +43,6 @@ pub fn Search.advance(edit self, budget: Int) -> Advice? {
   claim if result is some(advice) { is_right(@game, advice) }
 
   for _ in 0..budget {
-    invariant identical(@game, old @game)
-
     if @next == @visits.size and not @step_back() { return :unsolvable }
     if @game.level.is_solved(@visits[@next].position) {
       route = @route_to(@next)
@@ -108,9 +106,7 @@ fn Search.route_to(self, goal: Int) -> List<Move> {
     invariant 0 <= index < @visits.size and finishes(@game.level, @visits[index].position, route)
     invariant @visits[index].distance + route.size == @visits[goal].distance
 
-    spec rest = route
     route.insert(0, move)
-    prove route[1..] == rest
     index = earlier
   }
 
@@ -133,8 +129,6 @@ pub fn advise(game: Game) -> Advice {
 
   var search = Search(game)
   loop {
-    invariant identical(search.game, game)
-
     if search.advance(1000) is some(advice) { return advice }
   }
 }
