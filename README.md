@@ -19,7 +19,7 @@ It's a web page of HTML and SVG, written in Stet. Stet's pages are experimental,
 | Preview a move | Drag a little way, or point at its button | Shift, with a slide or a pivot |
 | Undo, restart or get a hint | Their buttons | Z, Shift+R and H |
 
-Point at a rider to see their choices numbered on the seats. A hint gives the next move of a shortest finish, or says how far to undo if there's no longer one.
+Point at a rider to see their choices numbered on the seats. The list strikes out the choices that are closed as things stand, so a seat under the bass can still be taken by a move that takes the bass off it. A hint gives the next move of a shortest finish, or says how far to undo if there's no longer one.
 
 ## The rules
 
@@ -36,28 +36,53 @@ The spec leaves the rest open, and this is what was decided.
 - Nobody goes back to try a second choice because their first left someone else stuck.
 - When the bass touches several riders, they go in the order of the list, and each chain ends before the next begins.
 - The bass is three squares long, and pivots about its middle. A pivot also nudges whoever is in the two corners that it sweeps.
-- A bag stays on a lap, and travels with it. A striped seatback folds when the bass crosses it, and stays down.
+- A bag stays on a lap, and travels with it. A striped seatback folds when the bass crosses it, and stays down. Any other seatback stops the bass, even the neck on its way to the window.
 - Each gig has one window rolled down, which takes only the neck, end on. An open hinged door is in the bass's way.
 - A slide, a pivot and a swing of a door each count as one move. A canceled move doesn't count, and Undo takes one off. Hints are free.
 - Par earns three stars, and up to half as many moves again earns two.
 
 ## What's proved
 
-These hold for any cab, any riders and any moves, in calls that return. A level's starting position is checked when it's opened.
+These hold for any cab, any riders and any moves, in calls that return and with coordinates that don't overflow. Those about moves are claimed of `attempt`, which every move, preview and hint goes through.
 
-- Only a rider who is nudged moves, once in a move, and to the first available place on their list. A move is made only if everyone who was nudged has found a place, and a chain is called off only if someone in it has none. Working out which squares the bass touches and which seats it folds is only tested, and so is the order in which several riders go.
+Moving the bass:
+
+- A move that's made takes the bass one square the way it was sent, or a quarter turn on the spot, and leaves the doors alone.
+- The bass is stopped exactly when there's an obstacle on a square or a line that it would pass over, and never comes to rest in or across one. The obstacles are the edge of the play area, the bodywork, the driver, the street furniture, a shut door, an open hinged door and a seatback that doesn't fold. Only the neck gets through the open window, and only end on.
+- A seat folds exactly when the bass crosses its striped back. It stays down, and a bag stays on its lap, until that move is undone.
+
+The riders:
+
+- A rider is nudged exactly when the bass ends on their square, pivots through it or folds their seat, or someone takes their place.
+- Only a rider who is nudged moves, once in a move, and to the first available place on their list.
+- Whoever was just bumped goes next, and otherwise whoever is highest on the list. Every chain ends.
+- With no obstacle in the way, a move is made if everyone who's nudged finds a place, and is canceled if one of them has none when their turn comes.
+- No seat holds two riders, and no lap holds two bags. Nobody is ever under the bass or on a folded seat.
+- Neither a rider nor the bass is ever in the driver's seat, and the driver's place is part of the level, which neither a move nor Undo changes.
+
+The doors and the game:
+
+- A swing opens or shuts the named door, and changes nothing else. It never passes through the bass, apart from a neck in that door's own window, and is refused only if the door would hit the bass or end up across it.
 - A canceled move changes nothing, and isn't counted. One that's made counts once, and Undo brings back the position before it.
-- No seat holds two riders, no lap holds two bags, and a bag is never knocked off a lap.
-- Nobody is ever under the bass or on a folded seat. Neither a rider nor the bass is ever in the driver's seat, and the driver's place is part of the level, which no move changes.
-- The bass never comes to rest in or across an obstacle, apart from its neck in the open window. Finding the obstacles, and stopping for those that it would pass on the way, are only tested.
 - A gig is won exactly when every door is shut, the body is in the cabin, and the neck is either in the cabin or through the open window.
-- Recording a score never replaces a better one, or changes another gig's.
+- A hint's route finishes the gig, and no route is shorter. If a hint says that there's no way to finish, there's none of any length, and it names the fewest moves to undo after which there is one.
+- Par earns three stars, and up to half as many moves again earns two. Recording a score never replaces a better one, or changes another gig's.
+
+## Where the proofs stop
+
+- They end at site/src/rules. No claim says what the page draws, which move a key or a drag asks for, that the hint on the screen is for the current game, or when a score is saved.
+- The claims share a few small definitions with the code, so a slip in one would change both: which line lies between two squares, which end of the bass is its neck, where a door's opening and its leaf are, which squares are in the cabin and the car, a level's first position, and `position_after`, by which the search calls `attempt`. These are only tested.
+- A level's starting position is checked at run time, each time that it's opened.
+- That a search for a hint ever ends is only tested, and so is which obstacle a canceled move is blamed on.
+- The pars are written by hand, so they're tested and not proved.
 
 ## What's only tested
 
+- A plain model of the rules, in rules/model.tests, calls none of the game's code. The game agrees with it on every move from every position that can be reached in the twelve gigs, and in scrambled cabs. It works out the lines, the neck and the doors for itself, so it checks the shared definitions above.
+- Each par is the length of the proved search's route, and is found again by searching the model backward from its finishes. That search also checks the hints along random walks through every gig.
 - What a slide or a pivot sweeps is compared with a stick that's moved in small steps.
-- Every gig can be finished in its par and in no fewer moves, by the same search that gives the hints.
-- All that the page shows and hears. Page tests read back the list, the meter, the captions, the arrows and where things are drawn. They cover the buttons, the keys, drags that are interrupted, damaged storage, a phone's screen and random steps.
+- The displayed order of preference is read back in Chromium, by where things land on the screen. That covers each rider's tag and chips at the start of every gig, the letters on every cab's seats, and examples of the numbered choices and the struck ones. A face or a lap's dot is told by its class, and not by its pixels, and the style sheet is checked for a color of each rider's own.
+- All else that the page shows and hears. Page tests read back the list, the meter, the captions, the arrows and where things are drawn. They cover the buttons, the keys, drags that are interrupted, hints that are overtaken, damaged storage, a phone's screen and random steps.
 
 The choice of notes has a test, but nobody has listened to the sound. The animations have been seen only as stills.
 
@@ -66,6 +91,7 @@ The choice of notes has a test, but nobody has listened to the sound. The animat
 | In site/src | What it has |
 |-|-|
 | rules/ | The rules, their claims and the solver, with no vars or views. Start at shuffle.stet and moves.stet |
+| rules/proofs/ | What the solver knows as it searches, and the lemmas behind its claims |
 | gigs.stet, fleet.stet | The levels and their cabs. After changing one, `stet test` gives its true par |
 | session.stet, progress.stet | The game on the screen, and the saved scores |
 | scene/ | The SVG drawing, and dragging |
