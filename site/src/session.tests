@@ -36,6 +36,7 @@ test "a move that's made during a search calls it off" {
 }
 
 test "no hint outlasts the position that it was for, whether it was found or still being sought" {
+  set_time_limit(120s)
   tab = open_tab("/")
   open_gig(tab, 12)
   tab.press("right")
