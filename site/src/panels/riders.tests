@@ -51,3 +51,17 @@ test "the driver's seat is struck out, and so is a seat for as long as the bass 
   open_gig(tab, 8)
   expect read_marks(tab, "{row(4)} .closed:not(.current)") == ["@"]
 }
+
+test "a seat that the bass is about to leave isn't struck out for the rider who then takes it" {
+  tab = open_tab("/")
+  open_gig(tab, 7)
+  click_through(tab, "N<NS><N")
+
+  // Hazel is in A, and her list is A, C, G. The neck is on C.
+  struck = css("{row(2)} .closed:not(.current) .chip")
+  expect tab.count(struck) == 0
+  tab.hover("Slide right")
+  expect tab.count(struck) == 0
+  tab.click("Slide right")
+  expect tab.texts(css("{row(2)} .name small")) == ["seat C"]
+}
