@@ -1,6 +1,7 @@
 // The list of riders, with each one's order of preference.
 import ../rules/cast { Place, Rider }
-import ../rules/shuffle { Push, Snag, snag }
+import ../rules/choices { closure }
+import ../rules/shuffle { Snag }
 import ../scene/figures { Portrait, SeatMark }
 import ../session
 import ../words { excuse, place_name }
@@ -51,15 +52,6 @@ view Wish(wish: Place, snag: Snag?) {
   </li>
 }
 
-// What keeps a rider from a place as things stand, before any move.
 fn snag_now(rider: Int, wish: Place) -> Snag? {
-  position = session.game.position
-  push = Push {
-    touched: [],
-    covered: position.bass.cells(),
-    folded: position.folded,
-    driver: session.game.level.street.cab.driver,
-  }
-
-  snag(rider, wish, position.places, push, [])
+  closure(session.game.level, session.game.position, rider, wish)
 }
