@@ -19,7 +19,7 @@ It's a web page of HTML and SVG, written in Stet. Stet's pages are experimental,
 | Preview a move | Drag a little way, or point at its button | Shift, with a slide or a pivot |
 | Undo, restart or get a hint | Their buttons | Z, Shift+R and H |
 
-Point at a rider to see their choices numbered on the seats. The list strikes out the choices that are closed as things stand, so a seat under the bass can still be taken by a move that takes the bass off it. A hint gives the next move of a shortest finish, or says how far to undo if there's no longer one.
+Point at a rider to see their choices numbered on the seats. The list strikes out the choices that are closed whatever you do next: the driver's seat, a folded seat and a full lap. While you preview a move, it also strikes out the seats that the bass would fold or end up on. A hint gives the next move of a shortest finish, or says how far to undo if there's no longer one.
 
 ## The rules
 
@@ -57,6 +57,7 @@ The riders:
 - Only a rider who is nudged moves, once in a move, and to the first available place on their list.
 - Whoever was just bumped goes next, and otherwise whoever is highest on the list. Every chain ends.
 - With no obstacle in the way, a move is made if everyone who's nudged finds a place, and is canceled if one of them has none when their turn comes.
+- No move sends a rider to a choice that's struck out for it. In a preview, the choices that are left open are available, unless someone takes one earlier in that move.
 - No seat holds two riders, and no lap holds two bags. Nobody is ever under the bass or on a folded seat.
 - Neither a rider nor the bass is ever in the driver's seat, and the driver's place is part of the level, which neither a move nor Undo changes.
 

@@ -1,4 +1,5 @@
 // The list of riders, with each one's order of preference.
+import ../rules/bass { Motion }
 import ../rules/cast { Place, Rider }
 import ../rules/choices { closure }
 import ../rules/shuffle { Snag }
@@ -53,5 +54,11 @@ view Wish(wish: Place, snag: Snag?) {
 }
 
 fn snag_now(rider: Int, wish: Place) -> Snag? {
-  closure(session.game.level, session.game.position, rider, wish)
+  closure(session.game.level, session.game.position, planned_motion(), rider, wish)
+}
+
+// The motion that's being previewed, unless an obstacle stops it before anyone is nudged.
+fn planned_motion() -> Motion? {
+  trial = try session.preview
+  if trial.move is :carry(motion) and trial.outcome is not :blocked(_) { motion } else { none }
 }

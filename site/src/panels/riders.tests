@@ -42,12 +42,19 @@ test "a choice that's closed keeps its place among the chips, and is the one tha
   expect tab.texts(css("{row(0)} .closed:not(.current) .chip")) == ["C"]
 }
 
-test "the driver's seat is struck out, and so is a seat for as long as the bass is on it" {
+test "the driver's seat is struck out, and so is a seat that a previewed move would cover" {
   tab = open_tab("/")
-  click_through(tab, "E>NN")
-  expect tab.texts(css(".closed:not(.current) .sr-only")) == ["seat A (under the bass)"]
-  click_through(tab, "S")
-  expect tab.count(css(".closed:not(.current)")) == 0
+  struck = css(".closed:not(.current) .sr-only")
+  click_through(tab, "E>N")
+  expect tab.count(struck) == 0
+  tab.hover("Slide down")
+  expect tab.count(struck) == 0
+  tab.hover("Slide up")
+  expect tab.texts(struck) == ["seat A (under the bass)"]
+
+  // This would cover D, but the door and the side of the cab stop it.
+  tab.hover("Slide right")
+  expect tab.count(struck) == 0
   open_gig(tab, 8)
   expect read_marks(tab, "{row(4)} .closed:not(.current)") == ["@"]
 }
@@ -60,8 +67,10 @@ test "a seat that the bass is about to leave isn't struck out for the rider who 
   // Hazel is in A, and her list is A, C, G. The neck is on C.
   struck = css("{row(2)} .closed:not(.current) .chip")
   expect tab.count(struck) == 0
+
+  // This slide takes the bass off C, and onto G.
   tab.hover("Slide right")
-  expect tab.count(struck) == 0
+  expect tab.texts(struck) == ["G"]
   tab.click("Slide right")
   expect tab.texts(css("{row(2)} .name small")) == ["seat C"]
 }
