@@ -118,3 +118,14 @@ test "going from a crowded cab to a small one leaves no rider or door behind" {
   expect tab.texts(css(".name b")) == ["Cleo", "Otis", "Hazel"] and tab.count(css(".rider")) == 3
   expect tab.texts(css(".doors button")) == ["Shut door"] and tab.count(css(".arrow")) == 0
 }
+
+test "the set list, the help and the sound can be clicked in a small window" {
+  tab = open_tab("/")
+  tab.resize(700, 600)
+  expect not tab.bounding_box("Set list").overlaps(tab.bounding_box(css(".billing")))
+  tab.click("Turn sound off")
+  tab.click("How to play")
+  tab.press("escape")
+  open_gig(tab, 2)
+  expect tab.texts(css(".billing h2")) == ["Scoot Over"] and tab.is_visible("Turn sound on")
+}
