@@ -129,3 +129,19 @@ test "the set list, the help and the sound can be clicked in a small window" {
   open_gig(tab, 2)
   expect tab.texts(css(".billing h2")) == ["Scoot Over"] and tab.is_visible("Turn sound on")
 }
+
+test "in a window of any size, each panel holds its own contents, and none lies over another" {
+  set_time_limit(120s)
+  panels = css(".masthead, .billing, .stage, .controls, .riders")
+  tab = open_tab("/")
+  open_gig(tab, 12)
+
+  // These lie on both sides of each size at which the layout changes.
+  height = each(380, 559, 560, 1000)
+  for width in [320, 360, 480, 640, 641, 720, 800, 860, 861, 920, 980, 1056, 1057, 1280, 1920] {
+    tab.resize(width, height)
+    expect (width, tab.overflows_horizontally(panels)) == (width, false)
+    boxes = tab.bounding_boxes(panels)
+    for index, box in boxes { expect boxes[..index].all(other => not other.overlaps(box)) }
+  }
+}
