@@ -106,6 +106,11 @@ svg text { text-anchor: middle; dominant-baseline: central; font-weight: 800 }
 .dialog-title { display: flex; align-items: center; gap: 12px }
 .dialog-title h2 { margin: 0 auto 0 0; font-family: var(--font-heading); font-size: 1.45rem }
 
+/* The masthead needs both columns once the stage is narrower than it is. */
+@media (max-width: 66rem) {
+  .page { grid-template-areas: "masthead masthead" "stage billing" "stage riders" "stage controls" }
+}
+
 /* On a narrow screen, everything is in one column, with the buttons right under the stage. */
 @media (max-width: 860px) and (orientation: portrait), (max-width: 640px) {
   .page {

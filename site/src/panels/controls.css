@@ -19,5 +19,6 @@
 .pad button:active:enabled, .doors button:active:enabled { translate: 0 2px; box-shadow: none }
 .pad :global(svg) { width: 22px; height: 22px }
 .pad .pivot, .doors button { color: var(--taxi) }
+.doors button { white-space: normal; line-height: 1.2 }
 .doors .shut { color: var(--dim) }
 .controls button.hinted { box-shadow: 0 0 0 3px var(--breeze), 0 0 16px var(--breeze) }
