@@ -88,3 +88,17 @@ test "a touch that's interrupted makes no move" {
   tab.cancel_touch()
   expect moves(tab) == "0" and is_drawn_at(tab, "translate(-100px, 300px) rotate(270deg)")
 }
+
+test "swinging the neck on round an obstacle doesn't pivot the bass the other way" {
+  tab = open_tab("/")
+  tab.press("right")
+
+  // The open door stops a counterclockwise pivot, and nothing stops a clockwise one.
+  press_at(tab, -110.0, 300.0)
+  for (x, y) in [(-105.0, 330.0), (0.0, 410.0), (110.0, 310.0), (108.0, 280.0)] {
+    tab.point_at(board, x, y)
+  }
+
+  tab.pointer_up()
+  expect moves(tab) == "1" and is_drawn_at(tab, "translate(0px, 300px) rotate(270deg)")
+}
