@@ -1,4 +1,5 @@
-import test_tabs { BrowserTab, css, open_tab }
+import test_tabs { BrowserTab, css, open_tab, wait }
+import ../helpers { click_through }
 
 with test_tabs
 
@@ -101,4 +102,32 @@ test "swinging the neck on round an obstacle doesn't pivot the bass the other wa
 
   tab.pointer_up()
   expect moves(tab) == "1" and is_drawn_at(tab, "translate(0px, 300px) rotate(270deg)")
+}
+
+test "a swing of any size does what its button would, once for each quarter turn" {
+  set_time_limit(120s)
+
+  // With the door shut the bass can spin freely, and with it open each way is stopped somewhere.
+  route = each("1E", "E")
+  (button, sign) = each((">", 1.0), ("<", -1.0))
+  (dragged, clicked) = (open_tab("/"), open_tab("/"))
+  for degrees in [40, 120, 200, 280, 440] {
+    for tab in [dragged, clicked] {
+      tab.press("shift+r")
+      click_through(tab, route)
+    }
+
+    // The middle of the bass is now at (0, 300).
+    wait(1s)
+    press_at(dragged, -110.0, 300.0)
+    for so_far in 40..=degrees by 40 {
+      angle = (sign * F64(so_far)).to_radians()
+      dragged.point_at(board, -110.0 * angle.cos(), 300.0 - 110.0 * angle.sin())
+    }
+
+    dragged.pointer_up()
+    click_through(clicked, button.repeat((degrees + 45) / 90))
+    pose = clicked.attribute(css(".bass"), "style")
+    expect (moves(dragged), dragged.attribute(css(".bass"), "style")) == (moves(clicked), pose)
+  }
 }
