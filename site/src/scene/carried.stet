@@ -33,8 +33,8 @@ pub view CarriedBass() {
     current = @held else return
     if current.pointer != event.id { return }
     pointer = pointer_at(event) else return
-    grip = current.grip.settled(current.position.bass, pointer)
-    pull = follow(grip, pointer)
+    var grip = current.grip.moved_to(current.position.bass, pointer)
+    pull = follow(edit grip, pointer)
     @hold = Hold { pointer: event.id, grip, position: session.game.position, pull }
     session.consider(
       if pull is some(next) and next.amount >= preview_from { :carry(next.motion) } else { none }
@@ -75,11 +75,12 @@ pub view CarriedBass() {
 }
 
 // Makes each move that the pointer has gone all the way through, and returns the pull that's left.
-fn follow(grip: Grip, pointer: Point) -> Pull? {
+fn follow(edit grip: Grip, pointer: Point) -> Pull? {
   loop {
     pull = try grip.pull(session.game.position.bass, pointer)
     if pull.amount < 1.0 or not is_allowed(pull) { return pull }
     session.play(:carry(pull.motion))
+    grip = grip.after(pull.motion)
   }
 }
 
