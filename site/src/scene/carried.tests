@@ -131,3 +131,14 @@ test "a swing of any size does what its button would, once for each quarter turn
     expect (moves(dragged), dragged.attribute(css(".bass"), "style")) == (moves(clicked), pose)
   }
 }
+
+test "a drag that was dropped doesn't come back when the game returns to where it was" {
+  tab = open_tab("/")
+  press_at(tab, -60.0, 300.0)
+  tab.point_at(board, 10.0, 300.0)
+  tab.press("1")
+  tab.point_at(board, -60.0, 300.0)
+  tab.press("z")
+  tab.pointer_up()
+  expect moves(tab) == "0" and is_drawn_at(tab, "translate(-100px, 300px) rotate(270deg)")
+}
