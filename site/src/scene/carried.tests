@@ -142,3 +142,21 @@ test "a drag that was dropped doesn't come back when the game returns to where i
   tab.pointer_up()
   expect moves(tab) == "0" and is_drawn_at(tab, "translate(-100px, 300px) rotate(270deg)")
 }
+
+test "once a key has played, undone or restarted, the rest of a drag does nothing" {
+  set_time_limit(120s)
+  tab = open_tab("/")
+  for keys in ["shift+r", "z", "left", "1", "1 1", "1 z", "right left", "down z", "down shift+r"] {
+    for drags_on in [false, true] {
+      tab.press("shift+r")
+      wait(1s)
+      press_at(tab, -60.0, 300.0)
+      tab.point_at(board, 10.0, 300.0)
+      for key in keys.words() { tab.press(key) }
+      made = moves(tab)
+      if drags_on { tab.point_at(board, 160.0, 300.0) }
+      tab.pointer_up()
+      expect (keys, moves(tab)) == (keys, made)
+    }
+  }
+}
