@@ -13,9 +13,11 @@ const positions_at_a_time = 200
 pub var gig_index = progress.first_unfinished()
 pub var game = Game(gigs[@gig_index].level)
 
-// The last move that was tried, whether or not it was canceled, and how many have been.
+// The last move that was tried, whether or not it was canceled.
 pub var latest: Trial? = none
-pub var tries = 0
+
+// This goes up with each move that's tried, each undo and each fresh start.
+pub var revision = 0
 
 // A move that the player is pointing at, and hasn't made yet.
 var considered: Move? = none
@@ -50,22 +52,21 @@ pub fn single_out(rider: Int?) { @singled_out = rider }
 
 pub fn play(move: Move) {
   if @game.is_won() { return }
-  clear_marks()
+  begin_revision()
   (before, moves) = (copy @game.position, @game.moves())
   trial = Trial { before, move, outcome: @game.play(move) }
   @latest = trial
-  @tries += 1
   if @game.is_won() { progress.record(@gig, @game.moves()) }
   sound.play(notes_for(trial, moves, @game.is_won()))
 }
 
 pub fn undo(moves: Int = 1) {
-  clear_marks()
+  begin_revision()
   for _ in 0..moves { @game.undo() }
 }
 
 pub fn start(index: Int) {
-  clear_marks()
+  begin_revision()
   @gig_index = index
   @game = Game(gigs[index].level)
 }
@@ -85,7 +86,8 @@ pub action seek_advice() {
   }
 }
 
-fn clear_marks() {
+fn begin_revision() {
+  @revision += 1
   seek_advice.stop()
   @advice = none
   @latest = none

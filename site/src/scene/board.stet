@@ -36,7 +36,7 @@ pub view Board() {
       <CarriedBass/>
     </g>
     if session.shown is some(trial) {
-      <Chain trial={trial} is_preview={session.preview is not none} key={session.tries}/>
+      <Chain trial={trial} is_preview={session.preview is not none} key={session.revision}/>
     }
     if session.singled_out is some(index) and not session.game.is_won() {
       <Ranking rider={session.game.level.riders[index]}/>

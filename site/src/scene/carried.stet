@@ -1,7 +1,6 @@
 // The bass as the player handles it. It follows a drag, and a move is made each time that it has
 // gone a whole square or a quarter turn. Letting go rounds to the nearer position.
 import page
-import ../rules/level { Position }
 import ../session
 import ./geometry { Point, center, frame, square, winding }
 import ./grip { Grip, Pull }
@@ -12,20 +11,19 @@ const preview_from = 0.15
 const commit_from = 0.5
 const give = 0.1
 
-// A hold lapses if the game leaves `position` by other means, such as Undo.
-data Hold { pointer: Int, grip: Grip, position: Position, pull: Pull? = none }
+// A hold lapses for good if the game is played by other means, such as Undo.
+data Hold { pointer: Int, grip: Grip, revision: Int, pull: Pull? = none }
 
 pub view CarriedBass() {
   var hold: Hold? = none
-  live held: Hold? = if @hold?.position == session.game.position { @hold } else { none }
+  live held: Hold? = if @hold?.revision == session.revision { @hold } else { none }
 
   fn grab(event: PointerEvent) {
     if event.button != 0 or @held is not none or session.game.is_won() { return }
-    position = session.game.position
     @hold = Hold {
       pointer: event.id,
-      grip: Grip(position.bass, pointer_at(event) else return),
-      position,
+      grip: Grip(session.game.position.bass, pointer_at(event) else return),
+      revision: session.revision,
     }
   }
 
@@ -33,9 +31,9 @@ pub view CarriedBass() {
     current = @held else return
     if current.pointer != event.id { return }
     pointer = pointer_at(event) else return
-    var grip = current.grip.moved_to(current.position.bass, pointer)
+    var grip = current.grip.moved_to(session.game.position.bass, pointer)
     pull = follow(edit grip, pointer)
-    @hold = Hold { pointer: event.id, grip, position: session.game.position, pull }
+    @hold = Hold { pointer: event.id, grip, revision: session.revision, pull }
     session.consider(
       if pull is some(next) and next.amount >= preview_from { :carry(next.motion) } else { none }
     )
@@ -62,7 +60,7 @@ pub view CarriedBass() {
     on.pointerup={let_go(event, true)}
     on.pointercancel={let_go(event, false)}
   >
-    <g class="wood" class.rebuffed={session.latest?.is_done() == false} key={session.tries}>
+    <g class="wood" class.rebuffed={session.latest?.is_done() == false} key={session.revision}>
       <Body/><Neck/>
     </g>
     <path

@@ -40,7 +40,7 @@ view Seated(index: Int, rider: Rider) {
     on.pointerleave={if not event.touch { session.single_out(none) }}
   >
     <g class="size">
-      <g class="bounce" key={if @turn is none { 0 } else { session.tries }}>
+      <g class="bounce" key={if @turn is none { 0 } else { session.revision }}>
         <Figure who={rider.who} is_worried={session.shown?.stuck_rider() == index}/>
       </g>
       if not @is_on_lap { <WishTag wishes={rider.wishes}/> }
