@@ -52,3 +52,12 @@ test "a bag's arrow points to where its holder will be, and not to where they ar
   // Cleo is in B, and is about to take the snare's own seat.
   expect drawn_at(tab, ".arrow.who-snare .head").0 == 0
 }
+
+test "a neck that's poked in at the window isn't drawn through the open sliding door" {
+  tab = open_tab("/")
+  open_gig(tab, 11)
+  click_through(tab, "W>N")
+  wait(2s)
+  expect tab.texts(css(".meter dd"))[0] == "3"
+  expect not tab.bounding_box(css(".leaf")).overlaps(tab.bounding_box(css(".wood")))
+}
