@@ -1,4 +1,5 @@
 import test_tabs { BrowserTab, css, open_tab, wait }
+import ../gigs { gigs }
 import ../helpers { click_through, open_gig }
 
 with test_tabs
@@ -60,4 +61,20 @@ test "a neck that's poked in at the window isn't drawn through the open sliding 
   wait(2s)
   expect tab.texts(css(".meter dd"))[0] == "3"
   expect not tab.bounding_box(css(".leaf")).overlaps(tab.bounding_box(css(".wood")))
+}
+
+test "in every gig, an open sliding door is clear of the window and of every doorway" {
+  set_time_limit(120s)
+  tab = open_tab("/")
+  for index, gig in gigs {
+    if gig.level.street.cab.doors.all(door => door.hanging is not :sliding) { continue }
+    open_gig(tab, index + 1)
+    wait(1s)
+
+    // The rules let the bass through all of these, as if the door weren't there.
+    openings = tab.bounding_boxes(css(".window, .floor:has(+ .tread)"))
+    leaf = tab.bounding_box(css(".sliding.open .leaf"))
+    expect openings.size == gig.level.street.cab.doors.size + 1
+    expect (gig.title, openings.count(opening => opening.overlaps(leaf))) == (gig.title, 0)
+  }
 }
