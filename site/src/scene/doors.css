@@ -4,6 +4,10 @@
 .door.open { transform: rotate(-90deg) scaleX(0.9) }
 .door.sliding.open { transform: translate(196px, 15px) }
 .door.sliding.back.open { transform: translate(-196px, 15px) }
+
+/* There's only the trunk behind this one, so it telescopes to fit. */
+.door.sliding.back.rearmost.open { transform: translate(-198px, 15px) scaleX(0.47) }
+
 .reach { fill: transparent }
 .leaf { fill: var(--taxi); stroke: #6b4c05; stroke-width: 3 }
 .door:hover .leaf { stroke: #fff }

@@ -29,7 +29,6 @@ pub view Sill(door: Door) {
 
 pub view DoorLeaf(door: Door, street: Street, is_open: Bool, ...g) {
   width = door_width(door)
-  slides_back = street.cab.has_trunk and door.cell.x > 0
 
   <DoorFrame door={door}>
     <g transform="translate({width - 50.0} 59)">
@@ -37,7 +36,8 @@ pub view DoorLeaf(door: Door, street: Street, is_open: Bool, ...g) {
         class="door"
         class.open={is_open}
         class.sliding={door.hanging is :sliding}
-        class.back={slides_back}
+        class.back={street.cab.has_trunk}
+        class.rearmost={door.cell.x == 0}
         ...
       >
         <rect class="reach" x={-width} y="-20" width={width} height="44"/>
