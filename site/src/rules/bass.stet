@@ -68,7 +68,9 @@ pub fn Bass.sweep(self, motion: Motion) -> Sweep {
     }
   }
 
-  // Only a lengthwise slide threads a line, and it's one that the body doesn't cross.
+  // Every lengthwise slide threads a line, and no other motion does. The body doesn't cross it.
+  claim (result.threaded is not none)
+    == (motion == :slide(@heading) or motion == :slide(@heading.opposite))
   claim if result.threaded is some(edge) {
     not result.edges.has(edge)
       and if motion == :slide(@heading) {

@@ -42,10 +42,18 @@ pub fn closure(
 }
 
 // `returns` leaves out only coordinates so large that they overflow.
-spec fn stays_out(level: Level, position: Position, motion: Motion, rider: Int, place: Place) -> Bool {
+spec fn stays_out(
+  level: Level,
+  position: Position,
+  motion: Motion,
+  rider: Int,
+  place: Place,
+) -> Bool {
   require position.places.size == level.riders.size
 
   if attempt(level, position, :carry(motion)) returns outcome {
-    if outcome is :done(_, hops) { every hop in hops { hop.rider != rider or hop.to != place } }
+    if outcome is :done(_, hops) {
+      every hop in hops { hop.rider != rider or hop.to != place }
+    }
   }
 }

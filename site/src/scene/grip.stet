@@ -36,7 +36,8 @@ pub fn Grip.moved_to(self, bass: Bass, pointer: Point) -> Grip {
         :sliding(grabbed)
       }
     }
-    :pivoting(latest, lead) if at.length() >= hub => :pivoting(at, lead + degrees_between(latest, at))
+    :pivoting(latest, lead) if at.length() >= hub =>
+      :pivoting(at, lead + degrees_between(latest, at))
     else => self
   }
 }
