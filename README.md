@@ -9,6 +9,13 @@ It's a web page of HTML and SVG, written in Stet. Stet's pages are experimental,
     stet prove          # proves the claims
     stet release        # writes the site to site/dist
 
+## Questions for the owner
+
+SPEC.md doesn't settle these.
+
+- Should a gig that's under way be kept? Restart, picking another gig and a reload each throw its moves away without asking, and Undo doesn't bring them back. Restart's Shift+R is next to Shift+E, which previews a pivot. The moves could be saved with the scores, or Restart could be undone.
+- May a rider take a seat that the bass sweeps through in the same pivot? Today they may, since only the seats that it ends up on are closed. Closing the others would mean checking the pars of the later gigs again.
+
 ## How to play
 
 | To | Pointer | Keys |
@@ -37,7 +44,7 @@ The spec leaves the rest open, and this is what was decided.
 - When the bass touches several riders, they go in the order of the list, and each chain ends before the next begins.
 - The bass is three squares long, and pivots about its middle. A pivot also nudges whoever is in the two corners that it sweeps.
 - A bag stays on a lap, and travels with it. A striped seatback folds when the bass crosses it, and stays down. Any other seatback stops the bass, even the neck on its way to the window.
-- Each gig has one window rolled down, which takes only the neck, end on. An open hinged door is in the bass's way.
+- Each gig has one window rolled down, which takes only the neck, end on. An open hinged door is in the bass's way, and an open sliding door isn't.
 - A slide, a pivot and a swing of a door each count as one move. A canceled move doesn't count, and Undo takes one off. Hints are free.
 - Par earns three stars, and up to half as many moves again earns two.
 
@@ -48,7 +55,7 @@ These hold for any cab, any riders and any moves, in calls that return and with 
 Moving the bass:
 
 - A move that's made takes the bass one square the way it was sent, or a quarter turn on the spot, and leaves the doors alone.
-- The bass is stopped exactly when there's an obstacle on a square or a line that it would pass over, and never comes to rest in or across one. The obstacles are the edge of the play area, the bodywork, the driver, the street furniture, a shut door, an open hinged door and a seatback that doesn't fold. Only the neck gets through the open window, and only end on.
+- The bass is stopped exactly when there's an obstacle on a square or a line that it would pass over, and never comes to rest in or across one. The obstacles are the edge of the play area, the bodywork, the driver, the street furniture, a shut door, an open hinged door and a seatback that doesn't fold. The neck gets through the open window, but only end on, and the body never does.
 - A seat folds exactly when the bass crosses its striped back. It stays down, and a bag stays on its lap, until that move is undone.
 
 The riders:
@@ -63,7 +70,7 @@ The riders:
 
 The doors and the game:
 
-- A swing opens or shuts the named door, and changes nothing else. It never passes through the bass, apart from a neck in that door's own window, and is refused only if the door would hit the bass or end up across it.
+- A swing opens or shuts the named door, and changes nothing else. No door shuts across the bass, and no hinged door swings through it, apart from a neck in that door's own window. A swing is refused only if the door would hit the bass or end up across it.
 - A canceled move changes nothing, and isn't counted. One that's made counts once, and Undo brings back the position before it.
 - A gig is won exactly when every door is shut, the body is in the cabin, and the neck is either in the cabin or through the open window.
 - A hint's route finishes the gig, and no route is shorter. If a hint says that there's no way to finish, there's none of any length, and it names the fewest moves to undo after which there is one.
@@ -73,6 +80,8 @@ The doors and the game:
 
 - They end at site/src/rules. No claim says what the page draws, which move a key or a drag asks for, that the hint on the screen is for the current game, or when a score is saved.
 - The claims share a few small definitions with the code, so a slip in one would change both: which line lies between two squares, which end of the bass is its neck, where a door's opening and its leaf are, which squares are in the cabin and the car, a level's first position, and `position_after`, by which the search calls `attempt`. These are only tested.
+- The meter and the result read the game through `Game.moves` and `Game.is_won`, which are only tested. So is what the list strikes out when there's no preview, apart from its never striking a choice that a move could give.
+- That people want only seats, and bags only the laps of people in the cab, is tested for each gig.
 - A level's starting position is checked at run time, each time that it's opened.
 - That a search for a hint ever ends is only tested, and so is which obstacle a canceled move is blamed on.
 - The pars are written by hand, so they're tested and not proved.
@@ -83,7 +92,7 @@ The doors and the game:
 - Each par is the length of the proved search's route, and is found again by searching the model backward from its finishes. That search also checks the hints along random walks through every gig.
 - What a slide or a pivot sweeps is compared with a stick that's moved in small steps.
 - The displayed order of preference is read back in Chromium, by where things land on the screen. That covers each rider's tag and chips at the start of every gig, the letters on every cab's seats, and examples of the numbered choices and the struck ones. A face or a lap's dot is told by its class, and not by its pixels, and the style sheet is checked for a color of each rider's own.
-- All else that the page shows and hears. Page tests read back the list, the meter, the captions, the arrows and where things are drawn. They cover the buttons, the keys, drags that are interrupted, hints that are overtaken, damaged storage, a phone's screen and random steps.
+- All else that the page shows and hears. Page tests read back the list, the meter, the captions, the arrows and where things are drawn. They cover the buttons, the keys, swings of more than a full turn, drags that are interrupted, hints that are overtaken, damaged storage, windows from 320 to 1920 pixels wide and random steps. They check that no sliding door opens over the window or a doorway.
 
 The choice of notes has a test, but nobody has listened to the sound. The animations have been seen only as stills.
 
