@@ -1,6 +1,6 @@
 # Double Bass, Small Taxi
 
-A jazz quartet is late, and the bass is still on the sidewalk. Slide and pivot it into a full cab, and shut every door in as few moves as you can. Everyone it nudges scoots over, and usually displaces somebody else. There are twelve gigs, each with a par, and your best scores are kept in the browser.
+A jazz quartet is late, and the bass is still on the sidewalk. Slide and pivot it into a full cab, and shut every door in as few moves as you can. Everyone it nudges scoots over, and usually displaces somebody else. There are twelve gigs, each with a par, and your best scores and unfinished gigs are kept in the browser.
 
 It's a web page of HTML and SVG, written in Stet. Stet's pages are experimental, and this one has been tried only in Chromium.
 
@@ -8,13 +8,6 @@ It's a web page of HTML and SVG, written in Stet. Stet's pages are experimental,
     stet test           # runs the tests, some of them in Chromium
     stet prove          # proves the claims
     stet release        # writes the site to site/dist
-
-## Questions for the owner
-
-SPEC.md doesn't settle these.
-
-- Should a gig that's under way be kept? Restart, picking another gig and a reload each throw its moves away without asking, and Undo doesn't bring them back. Restart's Shift+R is next to Shift+E, which previews a pivot. The moves could be saved with the scores, or Restart could be undone.
-- May a rider take a seat that the bass sweeps through in the same pivot? Today they may, since only the seats that it ends up on are closed. Closing the others would mean checking the pars of the later gigs again.
 
 ## How to play
 
@@ -42,11 +35,20 @@ The spec leaves the rest open, and this is what was decided.
 - A seat that someone's in counts as available, which is how a chain starts. A place doesn't if it's the rider's own or the driver's, if it's folded, if the bass ends up on it, or if someone took it earlier in the same move. Nor does a full lap.
 - Nobody goes back to try a second choice because their first left someone else stuck.
 - When the bass touches several riders, they go in the order of the list, and each chain ends before the next begins.
-- The bass is three squares long, and pivots about its middle. A pivot also nudges whoever is in the two corners that it sweeps.
+- The bass is three squares long, and pivots about its middle. A pivot also nudges whoever is in the two corners that it sweeps. A rider may take a seat that the same pivot sweeps through.
 - A bag stays on a lap, and travels with it. A striped seatback folds when the bass crosses it, and stays down. Any other seatback stops the bass, even the neck on its way to the window.
 - Each gig has one window rolled down, which takes only the neck, end on. An open hinged door is in the bass's way, and an open sliding door isn't.
 - A slide, a pivot and a swing of a door each count as one move. A canceled move doesn't count, and Undo takes one off. Hints are free.
 - Par earns three stars, and up to half as many moves again earns two.
+
+A gig that's under way is kept.
+
+- Each gig keeps its own moves, in the browser. Coming back by the set list, Next gig or a reload shows the same position and meter, and Undo still goes back move by move to the start. The set list says how far in such a gig is, as in "3 moves in".
+- A reload opens the gig that was on the screen. If that one had just been finished, it opens the first unfinished gig. A finished gig starts afresh when it's next opened.
+- Undo after Restart brings back the whole run that Restart cleared, and the caption says that it can. The offer lasts until a move is made, the gig is left or the page is reloaded. A canceled move or a second Restart doesn't end it. Restarting a finished gig makes no such offer.
+- If a gig's saved moves can't be read, or one of them can't be made, that gig starts afresh. So it does if they'd finish it, and they earn no score.
+- With two tabs open, playing one gig never loses another's moves. For the same gig, the last change is the one that's kept. Opening a gig, leaving it and a canceled move aren't changes. Neither tab's board changes under its player, and a reload may open either tab's gig.
+- Whatever is in storage, a gig that comes back is a game that legal moves reach from its start. Leaving, reloading, restarting and undoing never lose a best score, or earn one that wasn't played.
 
 ## What's proved
 
