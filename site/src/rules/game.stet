@@ -2,12 +2,21 @@
 import ./level { Level, Position, has_own_doors, is_clear, is_seated, stays_put }
 import ./moves { Move, Outcome, attempt }
 
-// `past` has the position before each move so far.
+// `route` has the moves so far, and `past` has the position before each of them.
 pub type Game {
   pub readonly level: Level,
   pub readonly position: Position,
   pub readonly past: List<Position>,
+  pub readonly route: List<Move>,
 }
+  // Making the route's moves from the level's start leads through the past to the position.
+  claim @route.size == @past.size and stop_at(@past, @position, 0) == @level.start()
+  claim every i, move in @route {
+    @past[i].places.size == @level.riders.size
+      and attempt(@level, @past[i], move) is :done(after, _)
+      and after == stop_at(@past, @position, i + 1)
+  }
+
   claim is_clear(@level, @position) and is_seated(@level, @position)
   claim every earlier in @past { is_clear(@level, earlier) and is_seated(@level, earlier) }
   claim has_own_doors(@level, @position)
@@ -25,7 +34,7 @@ pub fn Game.new(take level: Level) -> Game {
 
   position = level.start()
   if not level.allows(position) { panic("this level starts by breaking the rules") }
-  Game { level, position, past: [] }
+  Game { level, position, past: [], route: [] }
 }
 
 pub fn Game.moves(self) -> Int { @past.size }
@@ -38,7 +47,8 @@ pub fn Game.preview(self, move: Move) -> Outcome { attempt(@level, @position, mo
 pub fn Game.play(edit self, move: Move) -> Outcome {
   // A move that's made counts once. One that's canceled changes nothing, and isn't counted.
   claim match result {
-    :done(after, _) => @position == after and @past == old @past + [old @position]
+    :done(after, _) =>
+      @position == after and @past == old @past + [old @position] and @route == old @route + [move]
     else => identical(self, old self)
   }
 
@@ -48,6 +58,7 @@ pub fn Game.play(edit self, move: Move) -> Outcome {
   outcome = @preview(move)
   if outcome is :done(after, _) {
     @past.push(@position)
+    @route.push(move)
     @position = after
   }
 
@@ -58,10 +69,16 @@ pub fn Game.undo(edit self) {
   claim if (old @past).is_empty() {
     identical(self, old self)
   } else {
-    old @past == @past + [@position]
+    old @past == @past + [@position] and @route.is_prefix_of(old @route)
   }
 
   claim identical(@level, old @level)
 
   if @past.pop() is some(earlier) { @position = earlier }
+  _ = @route.pop()
+}
+
+// The position after the first `moves` moves of a game.
+pub spec fn stop_at(past: [Position], position: Position, moves: Int) -> Position {
+  if 0 <= moves < past.size { past[moves] } else { position }
 }
