@@ -74,6 +74,7 @@ dialog { border-color: var(--line); background: var(--panel); color: var(--cream
 .billing hgroup p { margin: 0; color: var(--taxi); font-size: 0.75rem; font-weight: 700; letter-spacing: 0.1em; text-transform: uppercase }
 .billing h2 { margin: 0; font-size: 1.3rem; line-height: 1.2 }
 .tip { grid-column: 1 / -1; margin: 0; color: var(--dim); font-size: 0.92rem; line-height: 1.4 }
+.unsaved { grid-column: 1 / -1; margin: 0; color: var(--alarm); font-size: 0.8rem }
 
 /* The move count is on a taxi's meter. */
 .meter { display: flex; gap: 12px; margin: 0; padding: 5px 12px; border: 2px solid var(--line); border-radius: 9px; background: #07080d; text-align: center }

@@ -6,6 +6,7 @@ import ./panels/controls { Controls }
 import ./panels/help { Help }
 import ./panels/results { Result, SetList }
 import ./panels/riders { Riders }
+import ./progress
 import ./scene/board { Board }
 import ./session
 import ./sound
@@ -59,5 +60,8 @@ view Billing() {
       <div><dt>"Par"</dt><dd>"{session.gig.par}"</dd></div>
     </dl>
     <p class="tip">{session.gig.tip}</p>
+    if progress.has_unsaved_moves {
+      <p class="unsaved" role="alert">"Your moves can't be saved, so a reload will lose them."</p>
+    }
   </section>
 }

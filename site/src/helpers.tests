@@ -42,6 +42,16 @@ pub fn open_gig(tab: BrowserTab, number: Int) {
   tab.click(css(".set-list li:nth-of-type({number}) button"))
 }
 
+// The gig's number and the meter's count of moves, as in "Gig 1 of 12: 3".
+pub fn standing(tab: BrowserTab) -> Text {
+  "{tab.texts(css(".billing hgroup p"))[0]}: {tab.texts(css(".meter dd"))[0]}"
+}
+
+// Where the list says that a rider is.
+pub fn place_of(tab: BrowserTab, who: Who) -> Text {
+  tab.texts(css(".riders li.who-{who.name} .name small"))[0]
+}
+
 // What a sighted player reads in a row of marks, from left to right as they're laid out. A seat is
 // its letter, the driver's wheel is `@`, and a lap is the name of whoever's color or face it has.
 pub fn read_marks(tab: BrowserTab, selector: Str) -> List<Text> {

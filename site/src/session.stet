@@ -10,13 +10,13 @@ import ./tune { notes_for }
 // A search for a hint lets the page draw after looking at this many.
 const positions_at_a_time = 200
 
-pub var gig_index = progress.first_unfinished()
-pub var game = Game(gigs[@gig_index].level)
+pub var gig_index = progress.opening_gig()
+pub var game = progress.kept_game(gigs[@gig_index])
 
 // The last move that was tried, whether or not it was canceled.
 pub var latest: Trial? = none
 
-// This goes up with each move that's tried, each undo and each fresh start.
+// This goes up with each move that's tried, each undo, each restart and each gig that's opened.
 pub var revision = 0
 
 // A move that the player is pointing at, and hasn't made yet.
@@ -56,22 +56,31 @@ pub fn play(move: Move) {
   (before, moves) = (copy @game.position, @game.moves())
   trial = Trial { before, move, outcome: @game.play(move) }
   @latest = trial
+  if trial.is_done() { progress.keep(@gig, @game) }
   if @game.is_won() { progress.record(@gig, @game.moves()) }
   sound.play(notes_for(trial, moves, @game.is_won()))
 }
 
 pub fn undo(moves: Int = 1) {
   begin_revision()
+  if @game.moves() == 0 { return }
   for _ in 0..moves { @game.undo() }
+  progress.keep(@gig, @game)
 }
 
 pub fn start(index: Int) {
   begin_revision()
   @gig_index = index
-  @game = Game(gigs[index].level)
+  @game = progress.kept_game(@gig)
+  progress.note_on_screen(@gig, @game)
 }
 
-pub fn restart() { start(@gig_index) }
+pub fn restart() {
+  begin_revision()
+  if @game.moves() == 0 { return }
+  @game = Game(@gig.level)
+  progress.keep(@gig, @game)
+}
 
 pub action seek_advice() {
   skip if running
