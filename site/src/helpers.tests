@@ -47,6 +47,18 @@ pub fn standing(tab: BrowserTab) -> Text {
   "{tab.texts(css(".billing hgroup p"))[0]}: {tab.texts(css(".meter dd"))[0]}"
 }
 
+// What the open set list says of each gig that's under way, as in "9: 6 moves in".
+pub fn gigs_under_way(tab: BrowserTab) -> List<Text> {
+  var found = List<Text>()
+  for number in 1..=tab.count(css(".ticket")) {
+    for words in tab.texts(css(".set-list li:nth-of-type({number}) .under-way")) {
+      found.push("{number}: {words}")
+    }
+  }
+
+  found
+}
+
 // Where the list says that a rider is.
 pub fn place_of(tab: BrowserTab, who: Who) -> Text {
   tab.texts(css(".riders li.who-{who.name} .name small"))[0]

@@ -32,8 +32,10 @@ li { margin: 0 }
 .ticket {
   display: grid;
   grid-template-columns: auto 1fr;
+  align-content: start;
   gap: 4px 8px;
   width: 100%;
+  height: 100%;
   padding: 12px;
   border: 2px solid transparent;
   border-radius: 10px;
@@ -45,6 +47,7 @@ li { margin: 0 }
 .ticket[aria-current="true"] { border-color: var(--taxi) }
 .ticket b { grid-column: 1 / -1 }
 .ticket small { color: var(--dim); text-align: end }
+.under-way { grid-column: 1 / -1; color: var(--breeze); font-size: 0.85em }
 .ticket .stars > :not(.earned) { color: #58627f }
 
 @keyframes appear { from { opacity: 0; translate: 0 16px; pointer-events: none } }

@@ -1,5 +1,6 @@
 // The card that comes up when the cab pulls away, and the set list of every gig.
 import icons { Icon }
+import storage
 import widgets/dialog
 import ../gigs { Gig, gigs }
 import ../progress
@@ -56,11 +57,20 @@ pub view SetList(on.close) {
 }
 
 view Ticket(index: Int, gig: Gig, on.pick) {
+  var kept_moves = progress.kept_game(gig).moves()
+  live other_tabs = storage.watch(
+    progress.moves_key(gig),
+    on.outside_change: @kept_moves = progress.kept_game(gig).moves(),
+  )
+
   live is_current = index == session.gig_index
 
+  // Picking the gig that's being played leaves its board alone, whatever another tab has saved.
+  live is_being_played = @is_current and not session.game.is_won()
+  live moves_in = if @is_being_played { session.game.moves() } else { @kept_moves }
+
   fn pick() {
-    // Picking the gig that's under way doesn't throw its moves away.
-    if not @is_current or session.game.is_won() { session.start(index) }
+    if not @is_being_played { session.start(index) }
     on.pick()
   }
 
@@ -71,6 +81,9 @@ view Ticket(index: Int, gig: Gig, on.pick) {
       if progress.best(gig) is some(best) { "Best {best} · " }
       "Par {gig.par}"
     </small>
+    if @moves_in > 0 {
+      <span class="under-way">"{@moves_in.with_noun("move", "moves")} in"</span>
+    }
   </button>
 }
 
