@@ -13,6 +13,9 @@ const positions_at_a_time = 200
 pub var gig_index = progress.opening_gig()
 pub var game = progress.kept_game(gigs[@gig_index])
 
+// The run that Restart cleared, for as long as Undo can bring it back.
+pub var cleared: Game? = none
+
 // The last move that was tried, whether or not it was canceled.
 pub var latest: Trial? = none
 
@@ -29,6 +32,8 @@ pub var singled_out: Int? = none
 pub var advice: Advice? = none
 
 pub live gig = gigs[@gig_index]
+
+pub live can_undo = @game.moves() > 0 or @cleared is not none
 
 pub live hinted: Move? = if @advice is some(:route(moves)) { moves.first() } else { none }
 
@@ -56,20 +61,30 @@ pub fn play(move: Move) {
   (before, moves) = (copy @game.position, @game.moves())
   trial = Trial { before, move, outcome: @game.play(move) }
   @latest = trial
-  if trial.is_done() { progress.keep(@gig, @game) }
+  if trial.is_done() {
+    @cleared = none
+    progress.keep(@gig, @game)
+  }
+
   if @game.is_won() { progress.record(@gig, @game.moves()) }
   sound.play(notes_for(trial, moves, @game.is_won()))
 }
 
 pub fn undo(moves: Int = 1) {
   begin_revision()
-  if @game.moves() == 0 { return }
-  for _ in 0..moves { @game.undo() }
+  if not @can_undo { return }
+  if @cleared.take() is some(run) {
+    @game = run
+  } else {
+    for _ in 0..moves { @game.undo() }
+  }
+
   progress.keep(@gig, @game)
 }
 
 pub fn start(index: Int) {
   begin_revision()
+  @cleared = none
   @gig_index = index
   @game = progress.kept_game(@gig)
   progress.note_on_screen(@gig, @game)
@@ -78,6 +93,7 @@ pub fn start(index: Int) {
 pub fn restart() {
   begin_revision()
   if @game.moves() == 0 { return }
+  if not @game.is_won() { @cleared = @game }
   @game = Game(@gig.level)
   progress.keep(@gig, @game)
 }

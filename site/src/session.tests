@@ -1,5 +1,5 @@
 import test_tabs { BrowserTab, becomes_true, css, open_tab, wait }
-import ./helpers { click_through, open_gig }
+import ./helpers { click_through, open_gig, place_of, standing }
 
 with test_tabs
 
@@ -68,4 +68,69 @@ test "a hint in a lost game offers to undo back to where it can be won" {
   expect ask_for_hint(tab) == "There's no way to finish from here."
   tab.click("Undo 2 moves")
   expect ask_for_hint(tab).contains("You can finish")
+}
+
+test "Undo brings back the run that Restart cleared, even after another or a canceled move" {
+  tab = open_tab("/")
+  click_through(tab, "E>N")
+  for _ in 0..2 { tab.press("shift+r") }
+  expect standing(tab) == "Gig 1 of 12: 0" and place_of(tab, :cleo) == "seat C"
+  expect tab.texts(css(".caption > *"))
+    == ["Back to the start. Undo can bring back the 3 moves that Restart cleared."]
+  click_through(tab, "W")
+  expect tab.texts(css(".caption > *")) == [
+    "Canceled",
+    "That's as far as you can lug it. Undo can bring back the 3 moves that Restart cleared.",
+  ]
+
+  tab.click("Undo")
+  expect standing(tab) == "Gig 1 of 12: 3" and place_of(tab, :cleo) == "seat D"
+  expect not tab.has_text(css(".caption"), "Undo")
+  tab.click("Undo")
+  expect standing(tab) == "Gig 1 of 12: 2"
+
+  tab.click("Restart")
+  click_through(tab, "E")
+  tab.click("Undo")
+  expect standing(tab) == "Gig 1 of 12: 0" and tab.is_disabled("Undo")
+}
+
+test "the offer to undo a Restart ends when the gig is left or the page is reloaded" {
+  tab = open_tab("/")
+  click_through(tab, "E>N")
+  tab.click("Restart")
+
+  // Neither a hint nor picking the same gig leaves it.
+  _ = ask_for_hint(tab)
+  open_gig(tab, 1)
+  expect tab.is_enabled("Undo")
+
+  if each(true, false) {
+    tab.reload()
+  } else {
+    open_gig(tab, 2)
+    expect tab.is_disabled("Undo")
+    open_gig(tab, 1)
+  }
+
+  expect tab.is_disabled("Undo") and not tab.has_text(css(".caption"), "Undo")
+  tab.press("z")
+  expect standing(tab) == "Gig 1 of 12: 0"
+}
+
+test "a run that Undo has brought back outlasts a reload" {
+  tab = open_tab("/")
+  click_through(tab, "E>N")
+  for key in ["shift+r", "z"] { tab.press(key) }
+  tab.reload()
+  expect standing(tab) == "Gig 1 of 12: 3"
+}
+
+test "restarting a finished gig makes no offer" {
+  tab = open_tab("/")
+  click_through(tab, "E>NNN1")
+  tab.click(each("Restart", "Play it again"))
+  expect tab.is_disabled("Undo") and not tab.has_text(css(".caption"), "Undo")
+  tab.press("z")
+  expect standing(tab) == "Gig 1 of 12: 0"
 }

@@ -61,6 +61,10 @@ pub fn advice_text(advice: Advice, position: Position) -> Text {
   }
 }
 
+pub fn undo_offer(moves: Int) -> Text {
+  "Undo can bring back the {moves.with_noun("move", "moves")} that Restart cleared."
+}
+
 pub fn narrate(level: Level, trial: Trial) -> Text {
   match (trial.move, trial.outcome) {
     (_, :blocked(obstacle)) => complaint(obstacle)

@@ -1,6 +1,6 @@
 // The line under the stage, which says what a move did or would do.
 import ../session
-import ../words { advice_text, narrate }
+import ../words { advice_text, narrate, undo_offer }
 
 pub view Caption() {
   <p class="caption" class.refused={session.shown?.is_done() == false} role="status">
@@ -20,7 +20,12 @@ pub view Caption() {
       } else if not trial.is_done() {
         <b>"Canceled"</b>
       }
-      <span>{narrate(session.game.level, trial)}</span>
+      <span>
+        {narrate(session.game.level, trial)}
+        if session.preview is none and session.cleared is some(run) { " {undo_offer(run.moves())}" }
+      </span>
+    } else if session.cleared is some(run) {
+      <span>"Back to the start. {undo_offer(run.moves())}"</span>
     } else {
       <span class="idle">
         "Drag the bass to slide it, or swing its neck to pivot. Get it in, and shut every door."

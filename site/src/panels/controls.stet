@@ -38,7 +38,7 @@ pub view Controls() {
       }
     </div>
     <div class="tools">
-      <button class="ghost" disabled={session.game.moves() == 0} on.click={session.undo()}>
+      <button class="ghost" disabled={not session.can_undo} on.click={session.undo()}>
         <Icon name={icons.undo_2}/>"Undo"
       </button>
       <button class="ghost" disabled={session.game.moves() == 0} on.click={session.restart()}>
