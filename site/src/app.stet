@@ -7,9 +7,13 @@ import ./panels/help { Help }
 import ./panels/results { Result, SetList }
 import ./panels/riders { Riders }
 import ./progress
+import ./rules/scores { Scores }
 import ./scene/board { Board }
 import ./session
 import ./sound
+
+// Only a move records a score, so leaving, reloading, restarting and undoing can't earn one.
+claim never uses Scores.record except [session.play]
 
 var shows_set_list = false
 var shows_help = false

@@ -24,7 +24,12 @@ pub fn stars_for(gig: Gig) -> Int { best(gig).map(moves => stars(moves, gig.par)
 
 fn first_unfinished() -> Int { gigs.find_where(gig => best(gig) is none) else 0 }
 
-pub fn record(gig: Gig, moves: Int) { @saved.change(it => it.record(gig.title, moves)) }
+pub fn record(gig: Gig, game: Game) {
+  proved require game.is_won()
+
+  moves = game.moves()
+  @saved.change(it => it.record(gig.title, moves))
+}
 
 // Each gig has a key of its own, so that neither damage nor another tab's save can touch the rest.
 pub fn moves_key(gig: Gig) -> Text { "moves/{gig.title}" }

@@ -66,7 +66,7 @@ pub fn play(move: Move) {
     progress.keep(@gig, @game)
   }
 
-  if @game.is_won() { progress.record(@gig, @game.moves()) }
+  if @game.is_won() { progress.record(@gig, @game) }
   sound.play(notes_for(trial, moves, @game.is_won()))
 }
 
