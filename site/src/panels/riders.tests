@@ -74,3 +74,31 @@ test "a seat that the bass is about to leave isn't struck out for the rider who 
   tab.click("Slide right")
   expect tab.texts(css("{row(2)} .name small")) == ["seat C"]
 }
+
+test "the preview of a move that would be canceled strikes out the seats that the bass would cover" {
+  tab = open_tab("/")
+  open_gig(tab, 5)
+  click_through(tab, "WW>")
+  tab.hover(css("h1"))
+  struck = ".closed:not(.current) .sr-only"
+  expect tab.count(css(struck)) == 0
+
+  tab.hover("Slide up")
+  expect tab.texts(css(".riders li.who-cleo {struck}")) == ["seat F (under the bass)"]
+  expect tab.texts(css(".riders li.who-hazel {struck}")) == ["seat F (under the bass)"]
+  expect tab.count(css(struck)) == 2
+  expect tab.texts(css(".caption > *")) == [
+    "Preview",
+    "Cleo has nowhere to go: seat F is under the bass and seat D was just taken. So nobody moves.",
+  ]
+}
+
+test "so does the preview of a pivot that would be canceled" {
+  tab = open_tab("/")
+  open_gig(tab, 9)
+  click_through(tab, "NW>NN")
+  tab.hover("Pivot counterclockwise")
+  expect tab.has_text(css(".caption"), "Otis has nowhere to go")
+  expect tab.texts(css(".riders li.who-otis .closed:not(.current) .sr-only"))
+    == ["seat E (under the bass)", "seat D (under the bass)"]
+}
