@@ -1,4 +1,4 @@
-import test_tabs { BrowserTab, css }
+import test_tabs { BoundingBox, BrowserTab, css }
 import ./rules/cast { Who }
 import ./rules/level { Level }
 import ./rules/moves { Move }
@@ -62,6 +62,14 @@ pub fn gigs_under_way(tab: BrowserTab) -> List<Text> {
 // Where the list says that a rider is.
 pub fn place_of(tab: BrowserTab, who: Who) -> Text {
   tab.texts(css(".riders li.who-{who.name} .name small"))[0]
+}
+
+// A hundredth of a pixel is allowed for rounding.
+pub fn is_inside(inner: BoundingBox, outer: BoundingBox) -> Bool {
+  inner.x >= outer.x - 0.01
+    and inner.y >= outer.y - 0.01
+    and inner.x + inner.width <= outer.x + outer.width + 0.01
+    and inner.y + inner.height <= outer.y + outer.height + 0.01
 }
 
 // What a sighted player reads in a row of marks, from left to right as they're laid out. A seat is

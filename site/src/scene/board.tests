@@ -1,6 +1,6 @@
 import test_tabs { BrowserTab, css, open_tab, wait }
 import ../gigs { gigs }
-import ../helpers { click_through, open_gig }
+import ../helpers { click_through, is_inside, open_gig }
 
 with test_tabs
 
@@ -77,4 +77,11 @@ test "in every gig, an open sliding door is clear of the window and of every doo
     expect openings.size == gig.level.street.cab.doors.size + 1
     expect (gig.title, openings.count(opening => opening.overlaps(leaf))) == (gig.title, 0)
   }
+}
+
+test "the hatchback's front bumper isn't cut off" {
+  tab = open_tab("/")
+  tab.resize(1280, 800)
+  open_gig(tab, 9)
+  expect is_inside(tab.bounding_box(css(".chrome")), tab.bounding_box(css(".scene")))
 }
