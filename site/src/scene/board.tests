@@ -85,3 +85,24 @@ test "the hatchback's front bumper isn't cut off" {
   open_gig(tab, 9)
   expect is_inside(tab.bounding_box(css(".chrome")), tab.bounding_box(css(".scene")))
 }
+
+test "in every gig the whole cab and the whole play area show, in a stage of any shape" {
+  set_time_limit(120s)
+  tab = open_tab("/")
+  var cut_off = List<Text>()
+  for index, gig in gigs {
+    open_gig(tab, index + 1)
+    for (width, height) in [
+      (1280, 800), (1920, 560), (900, 1000), (641, 1000), (375, 667), (800, 380),
+    ] {
+      tab.resize(width, height)
+      scene = tab.bounding_box(css(".scene"))
+      parts = tab.bounding_boxes(css(".paint, .chrome, .tires, .shade, .leaf, .window, #play-area"))
+      if not parts.all(part => is_inside(part, scene)) {
+        cut_off.push("{gig.title} at {width} by {height}")
+      }
+    }
+  }
+
+  expect cut_off == []
+}
