@@ -7,16 +7,19 @@ import ./curb { Curb }
 import ./doors { DoorLeaf }
 import ./figures { Bassist }
 import ./geometry { frame }
-import ./taxi { Taxi }
+import ./taxi { Taxi, nose }
 
 pub view Board() {
   live street = session.game.level.street
   live area = frame(@street.area)
 
+  // Where the play area ends at the hood, the view goes on to a little past the bumper.
+  live width = max(@area.right(), nose(@street.cab) + 10.0) - @area.x
+
   <svg
     class="board"
     class.leaving={session.game.is_won()}
-    viewBox="{@area.x} {@area.y - 24.0} {@area.width} {@area.height + 32.0}"
+    viewBox="{@area.x} {@area.y - 24.0} {@width} {@area.height + 32.0}"
     role="img"
     aria-label="The cab and the bass, seen from above"
   >

@@ -1,5 +1,5 @@
 // The cab, with its roof off.
-import ../rules/cab { Seat }
+import ../rules/cab { Cab, Seat }
 import ../rules/grid { Cell }
 import ../rules/street { Street }
 import ./doors { SideWindow, Sill }
@@ -8,6 +8,10 @@ import ./geometry { Frame, bearing, center, frame }
 const wall = 18.0
 const hood = 100.0
 const trunk = 92.0
+const bumper = 7.0
+
+// Where the front bumper ends.
+pub fn nose(cab: Cab) -> F64 { frame(cab.cabin).right() + hood + bumper }
 
 pub view Taxi(street: Street, folded: [Cell]) {
   cab = street.cab
@@ -62,7 +66,7 @@ view Shell(body: Frame, radius: F64) {
     <rect class="shade" x="4" y="10" width={width} height={height} rx="40"/>
     <rect class="tires" x="30" y="-8" width="68" height={height + 16.0} rx="9"/>
     <rect class="tires" x={width - 108.0} y="-8" width="68" height={height + 16.0} rx="9"/>
-    <rect class="chrome" x="-7" y="30" width={width + 14.0} height={height - 60.0} rx="10"/>
+    <rect class="chrome" x={-bumper} y="30" width={width + 2.0 * bumper} height={height - 60.0} rx="10"/>
     <rect class="paint" width={width} height={height} rx={radius}/>
   </g>
 }
