@@ -118,6 +118,12 @@ test "pointing at a rider numbers the wheel, and each lap where its owner is now
   expect numbered(tab, 2, :snare).map(cell => (cell.x, cell.y)) == [(0, 0), (1, 0)]
 }
 
+test "the cat's tag says that it wants Nana's lap, where Otis is in blue too" {
+  tab = open_tab("/")
+  open_gig(tab, 11)
+  expect tab.texts(css(".rider.who-cat .tag text")) == ["Nana"]
+}
+
 const style_sheet: Str = embed "../../style.css"
 
 test "no two riders share a color, by which a tag tells their laps apart" {
