@@ -73,7 +73,8 @@ pub fn is_inside(inner: BoundingBox, outer: BoundingBox) -> Bool {
 }
 
 // What a sighted player reads in a row of marks, from left to right as they're laid out. A seat is
-// its letter, the driver's wheel is `@`, and a lap is the name of whoever's color or face it has.
+// its letter, the driver's wheel is `@`, and a lap is the name that it has in writing, or whose
+// face it has. A color doesn't count.
 pub fn read_marks(tab: BrowserTab, selector: Str) -> List<Text> {
   boxes = tab.bounding_boxes(css(selector))
   var marks = List<(F64, Text)>()
@@ -87,9 +88,9 @@ pub fn read_marks(tab: BrowserTab, selector: Str) -> List<Text> {
 }
 
 fn read_mark(tab: BrowserTab, mark: Str) -> Text {
-  if tab.texts(css("{mark} text")) is [letter] { return letter }
-  owner = "{mark}[class*='who-'], {mark} [class*='who-']"
-  if tab.count(css(owner)) == 1 { return who_is(tab, owner).label }
+  if tab.texts(css("{mark} text")) is [words] { return words }
+  face = "{mark} .figure"
+  if tab.count(css(face)) == 1 { return who_is(tab, face).label }
   expect tab.count(css("{mark} circle.line")) == 1
   "@"
 }

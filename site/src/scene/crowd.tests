@@ -65,7 +65,7 @@ test "each kind of cab has its letters on its seats, in reading order" {
   }
 }
 
-test "a tag shows seats by their letters, the driver's by a wheel, and laps by their colors" {
+test "a tag shows seats by their letters, the driver's by a wheel, and laps by their owners" {
   tab = open_tab("/")
   open_gig(tab, 12)
   expect tag(tab, :cleo) == ["D", "G", "B"]
@@ -126,7 +126,7 @@ test "the cat's tag says that it wants Nana's lap, where Otis is in blue too" {
 
 const style_sheet: Str = embed "../../style.css"
 
-test "no two riders share a color, by which a tag tells their laps apart" {
+test "no two riders share a color" {
   coats = Who.all.map(who => {
     (_, rule) = style_sheet.cut_text(".who-{who.name} \{ --coat: ")
     (rule else panic("{who.label} has no color"))[..7]
