@@ -9,8 +9,9 @@
 .letter text { fill: var(--cream); font-size: 17px }
 .letter.down { opacity: 0.35 }
 
-.tag rect { fill: var(--cream); stroke: #1b1420; stroke-width: 1.5 }
-.tag circle { fill: var(--coat); stroke: #1b1420; stroke-width: 1.5 }
+.tag > rect { fill: var(--cream); stroke: #1b1420; stroke-width: 1.5 }
+.lap rect { fill: var(--coat) }
+.lap text { fill: #1b1420; font-size: 14px }
 
 .rank { pointer-events: none }
 .rank rect { fill: none; stroke: var(--coat); stroke-width: 5 }

@@ -55,22 +55,31 @@ fn turn_to_move(index: Int, place: Place) -> Int? {
   hops.find_last_where(hop => hop.rider == index or place == :lap(riders[hop.rider].who))
 }
 
-// A rider's preferences in small: seats by their letters, and laps by their owners' colors.
+// A rider's preferences in small: seats by their letters, and laps by their owners' names. An
+// initial could be taken for a seat, and a face is too small to make out here.
 view WishTag(wishes: [Place]) {
-  width = 17.0 * F64(wishes.size)
+  widths = wishes.map(wish => mark_width(wish))
+  width = widths.sum()
 
   <g class="tag" transform="translate({-width / 2.0} 36)">
     <rect x="-5" y="-10" width={width + 10.0} height="20" rx="10"/>
     for rank, wish in wishes key rank {
-      x = 17.0 * F64(rank) + 8.5
+      x = widths[..rank].sum() + widths[rank] / 2.0
       match wish {
-        :lap(owner) => <circle class="who-{owner.name}" cx={x} r="6.5"/>
+        :lap(owner) => <g class="lap who-{owner.name}" transform="translate({x} 0)">
+          <rect x={1.0 - widths[rank] / 2.0} y="-8" width={widths[rank] - 2.0} height="16" rx="6"/>
+          <text textLength={widths[rank] - 7.0} lengthAdjust="spacingAndGlyphs">{owner.label}</text>
+        </g>
         :spot(cell) => <g transform="translate({x} 0)">
           <SeatMark cab={session.game.level.street.cab} cell={cell}/>
         </g>
       }
     }
   </g>
+}
+
+fn mark_width(wish: Place) -> F64 {
+  if wish is :lap(owner) { 7.0 + 7.0 * F64(owner.label.size) } else { 17.0 }
 }
 
 // Numbers the places that one rider would like, in their order.

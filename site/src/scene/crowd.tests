@@ -78,7 +78,9 @@ test "in every gig, each rider is drawn in their place, over a tag of their choi
   tab = open_tab("/")
   for number, gig in gigs {
     open_gig(tab, number + 1)
+    tags = tab.bounding_boxes(css(".tag"))
     for index, rider in gig.level.riders {
+      expect tags[..index].all(other => not other.overlaps(tags[index]))
       drawn = ".rider.who-{rider.who.name}"
       expect who_is(tab, "{drawn} .figure") == rider.who
       expect squares(tab, number, "{drawn} .figure, {drawn} .tag").map(cell => Place.spot(cell))
