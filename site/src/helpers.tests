@@ -72,6 +72,13 @@ pub fn is_inside(inner: BoundingBox, outer: BoundingBox) -> Bool {
     and inner.y + inner.height <= outer.y + outer.height + 0.01
 }
 
+// Whether all of the caption is in its box, and all of that box is on the stage.
+pub fn shows_whole_caption(tab: BrowserTab) -> Bool {
+  box = tab.bounding_box(css(".caption"))
+  tab.bounding_boxes(css(".caption > *")).all(part => is_inside(part, box))
+    and is_inside(box, tab.bounding_box(css(".stage")))
+}
+
 // What a sighted player reads in a row of marks, from left to right as they're laid out. A seat is
 // its letter, the driver's wheel is `@`, and a lap is the name that it has in writing, or whose
 // face it has. A color doesn't count.
