@@ -1,5 +1,5 @@
 import test_tabs { css, open_tab }
-import ./helpers { click_through, open_gig }
+import ./helpers { click_through, open_gig, window_heights, window_widths }
 
 with test_tabs
 
@@ -136,9 +136,8 @@ test "in a window of any size, each panel holds its own contents, and none lies 
   tab = open_tab("/")
   open_gig(tab, 12)
 
-  // These lie on both sides of each size at which the layout changes.
-  height = each(380, 559, 560, 1000)
-  for width in [320, 360, 480, 640, 641, 720, 800, 860, 861, 920, 980, 1056, 1057, 1280, 1920] {
+  height = window_heights[each(0..window_heights.size)]
+  for width in window_widths {
     tab.resize(width, height)
     expect (width, tab.overflows_horizontally(panels)) == (width, false)
     boxes = tab.bounding_boxes(panels)

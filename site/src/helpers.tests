@@ -3,6 +3,11 @@ import ./rules/cast { Who }
 import ./rules/level { Level }
 import ./rules/moves { Move }
 
+// These lie on both sides of each size at which the layout changes.
+pub const window_widths =
+  [320, 360, 480, 640, 641, 720, 800, 860, 861, 920, 980, 1056, 1057, 1280, 1920]
+pub const window_heights = [380, 559, 560, 1000]
+
 // Reads moves in shorthand. N, E, S and W are slides, `>` and `<` are pivots, and a digit is a
 // door.
 pub fn moves_of(level: Level, route: Str) -> List<Move> {
@@ -17,7 +22,7 @@ pub fn moves_of(level: Level, route: Str) -> List<Move> {
   })
 }
 
-table button_for(step: Char) -> Str {
+pub table button_for(step: Char) -> Str {
   'N'  => "Slide up"
   'E'  => "Slide right"
   'S'  => "Slide down"
