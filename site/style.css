@@ -60,6 +60,7 @@ dialog { border-color: var(--line); background: var(--panel); color: var(--cream
 
 .stage {
   grid-area: stage;
+  container-type: inline-size;
   position: relative;
   display: grid;
   grid-template-rows: minmax(0, 1fr) auto;
@@ -129,7 +130,7 @@ svg text { text-anchor: middle; dominant-baseline: central; font-weight: 800 }
   .billing { row-gap: 4px }
   .billing h2 { font-size: 1.1rem }
   .tip { font-size: 0.85rem; line-height: 1.3 }
-  .stage { --caption-height: 5.4em; grid-template-rows: auto auto; margin-inline: -10px; border-radius: 0; font-size: 0.82rem }
+  .stage { grid-template-rows: auto auto; margin-inline: -10px; border-radius: 0; font-size: 0.82rem }
   .scene { height: min(100vw, 56dvh) }
 }
 
@@ -147,7 +148,7 @@ svg text { text-anchor: middle; dominant-baseline: central; font-weight: 800 }
     padding: 8px 12px;
   }
 
-  .stage { --caption-height: 4.2em; position: sticky; top: 8px; height: calc(100dvh - 16px); font-size: 0.82rem }
+  .stage { position: sticky; top: 8px; height: calc(100dvh - 16px); font-size: 0.82rem }
   .masthead h1 { font-size: 1.1rem }
   .masthead .wide-only { display: none }
 }
