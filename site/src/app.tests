@@ -1,5 +1,7 @@
-import test_tabs { css, open_tab }
-import ./helpers { click_through, open_gig, window_heights, window_widths }
+import test_tabs { BoundingBox, BrowserTab, css, open_tab }
+import ./helpers {
+  click_through, is_inside, open_gig, shows_whole_caption, window_heights, window_widths,
+}
 
 with test_tabs
 
@@ -143,4 +145,22 @@ test "in a window of any size, each panel holds its own contents, and none lies 
     boxes = tab.bounding_boxes(panels)
     for index, box in boxes { expect boxes[..index].all(other => not other.overlaps(box)) }
   }
+}
+
+// Whether all that's needed to play is in the window at once.
+fn is_playable(tab: BrowserTab, width: Int, height: Int) -> Bool {
+  window = BoundingBox { x: 0.0, y: 0.0, width: F64(width), height: F64(height) }
+  needed = tab.bounding_boxes(css(".masthead, .meter, .scene, .caption, .controls button"))
+  needed.all(box => is_inside(box, window)) and shows_whole_caption(tab)
+}
+
+test "on a phone the cab, a long caption and every button are in view, and the cab isn't shrunk" {
+  tab = open_tab("/")
+  tab.resize(375, 667)
+  open_gig(tab, 12)
+  for key in ["up", "up", "q"] { tab.press(key) }
+  expect tab.texts(css(".caption"))[0].ends_with("The sax case goes on Otis's lap.")
+  expect tab.bounding_boxes(css(".controls button")).size == 11
+  expect is_playable(tab, 375, 667)
+  expect tab.bounding_box(css(".paint")).width >= 277.5
 }
