@@ -1,4 +1,4 @@
-import test_tabs { BoundingBox, BrowserTab, css, open_tab }
+import test_tabs { BoundingBox, BrowserTab, css, open_blank_tab, open_tab }
 import ./helpers {
   click_through, is_inside, open_gig, shows_whole_caption, window_heights, window_widths,
 }
@@ -163,4 +163,23 @@ test "on a phone the cab, a long caption and every button are in view, and the c
   expect tab.bounding_boxes(css(".controls button")).size == 11
   expect is_playable(tab, 375, 667)
   expect tab.bounding_box(css(".paint")).width >= 277.5
+}
+
+test "every gig can be played on a phone without scrolling, either way up" {
+  set_time_limit(120s)
+  tab = open_blank_tab()
+  if each(true, false) { tab.add_touch_screen() }
+  tab.visit("/")
+  var unplayable = List<Text>()
+  for number in 1..=gigs.size {
+    open_gig(tab, number)
+    for (width, height) in [
+      (375, 667), (375, 553), (320, 568), (360, 640), (390, 844), (667, 375),
+    ] {
+      tab.resize(width, height)
+      if not is_playable(tab, width, height) { unplayable.push("{number} at {width} by {height}") }
+    }
+  }
+
+  expect (unplayable.size, unplayable) == (0, [])
 }
