@@ -30,6 +30,7 @@ dialog { border-color: var(--line); background: var(--panel); color: var(--cream
   grid-template:
     "masthead billing" auto
     "stage billing" auto
+    "stage tip" auto
     "stage riders" minmax(0, 1fr)
     "stage controls" auto
     / minmax(0, 1fr) 360px;
@@ -43,6 +44,8 @@ dialog { border-color: var(--line); background: var(--panel); color: var(--cream
   background: var(--night);
   color: var(--cream);
 }
+
+.first-screen { display: contents }
 
 .masthead { grid-area: masthead; display: flex; align-items: center; gap: 4px }
 .masthead h1 { margin: 0 auto 0 0; font-size: 1.9rem; line-height: 1.1; white-space: nowrap }
@@ -74,7 +77,7 @@ dialog { border-color: var(--line); background: var(--panel); color: var(--cream
 .billing { grid-area: billing; display: grid; grid-template-columns: 1fr auto; gap: 8px 10px; align-content: start; align-items: center }
 .billing hgroup p { margin: 0; color: var(--taxi); font-size: 0.75rem; font-weight: 700; letter-spacing: 0.1em; text-transform: uppercase }
 .billing h2 { margin: 0; font-size: 1.3rem; line-height: 1.2 }
-.tip { grid-column: 1 / -1; margin: 0; color: var(--dim); font-size: 0.92rem; line-height: 1.4 }
+.tip { grid-area: tip; margin: 0; color: var(--dim); font-size: 0.92rem; line-height: 1.4 }
 .unsaved { grid-column: 1 / -1; margin: 0; color: var(--alarm); font-size: 0.8rem }
 
 /* The move count is on a taxi's meter. */
@@ -110,28 +113,35 @@ svg text { text-anchor: middle; dominant-baseline: central; font-weight: 800 }
 
 /* The masthead needs both columns once the stage is narrower than it is. */
 @media (max-width: 66rem) {
-  .page { grid-template-areas: "masthead masthead" "stage billing" "stage riders" "stage controls" }
+  .page { grid-template-areas: "masthead masthead" "stage billing" "stage tip" "stage riders" "stage controls" }
 }
 
-/* On a narrow screen, everything is in one column, with the buttons right under the stage. */
+/* On a narrow screen, everything is in one column, and the tip and the list come after the buttons. */
 @media (max-width: 860px) and (orientation: portrait), (max-width: 640px) {
   .page {
-    grid-template: "masthead" "billing" "stage" "controls" "riders" / minmax(0, 1fr);
+    grid-template: "first-screen" "tip" "riders" / minmax(0, 1fr);
     align-content: start;
     gap: 8px;
     height: auto;
     min-height: 100dvh;
-    padding: 6px 10px 20px;
+    padding: 0 10px 20px;
   }
 
-  .masthead { gap: 0 }
+  /* The scene gives way to keep the buttons in view, until it would be too small to play on. */
+  .first-screen { grid-area: first-screen; display: flex; flex-direction: column; gap: 4px; max-height: max(100dvh, 540px) }
+  .stage { grid-template-rows: minmax(0, min(100vw, 56dvh)) auto; margin-inline: -10px; border-radius: 0; font-size: 0.82rem }
+
+  .masthead { gap: 0; margin-bottom: -4px }
   .masthead h1 { font-size: clamp(1rem, 5.2vw, 1.9rem) }
   .masthead button { padding-inline: 8px }
   .billing { row-gap: 4px }
+  .billing hgroup p { line-height: 1.2 }
   .billing h2 { font-size: 1.1rem }
+  .meter { padding: 1px 10px }
+  .meter dt { line-height: 1.2 }
+  .meter dd { font-size: 1.1rem; line-height: 1 }
+  .controls { --row-gap: 2px; --pad-row: 44px }
   .tip { font-size: 0.85rem; line-height: 1.3 }
-  .stage { grid-template-rows: auto auto; margin-inline: -10px; border-radius: 0; font-size: 0.82rem }
-  .scene { height: min(100vw, 56dvh) }
 }
 
 /* On a phone that's held sideways, the stage stays put while the column beside it scrolls. */
@@ -141,6 +151,7 @@ svg text { text-anchor: middle; dominant-baseline: central; font-weight: 800 }
       "stage masthead" auto
       "stage billing" auto
       "stage controls" auto
+      "stage tip" auto
       "stage riders" 1fr
       / minmax(0, 1fr) 340px;
     height: auto;

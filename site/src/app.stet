@@ -20,14 +20,17 @@ var shows_help = false
 
 view Page() {
   <div class="page dark" on.keydown={keys.press(event)} on.keyup={keys.release(event)}>
-    <Masthead/>
-    <Billing/>
-    <main class="stage">
-      <div class="scene"><Board key={session.gig_index}/></div>
-      <Caption/>
-      if session.game.is_won() { <Result on.browse={@shows_set_list = true}/> }
-    </main>
-    <Controls/>
+    <div class="first-screen">
+      <Masthead/>
+      <Billing/>
+      <main class="stage">
+        <div class="scene"><Board key={session.gig_index}/></div>
+        <Caption/>
+        if session.game.is_won() { <Result on.browse={@shows_set_list = true}/> }
+      </main>
+      <Controls/>
+    </div>
+    <p class="tip">{session.gig.tip}</p>
     <Riders/>
     if @shows_set_list { <SetList on.close={@shows_set_list = false}/> }
     if @shows_help { <Help on.close={@shows_help = false}/> }
@@ -63,7 +66,6 @@ view Billing() {
       <div><dt>"Moves"</dt><dd>"{session.game.moves()}"</dd></div>
       <div><dt>"Par"</dt><dd>"{session.gig.par}"</dd></div>
     </dl>
-    <p class="tip">{session.gig.tip}</p>
     if progress.has_unsaved_moves {
       <p class="unsaved" role="alert">"Your moves can't be saved, so a reload will lose them."</p>
     }

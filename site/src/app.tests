@@ -134,7 +134,7 @@ test "the set list, the help and the sound can be clicked in a small window" {
 
 test "in a window of any size, each panel holds its own contents, and none lies over another" {
   set_time_limit(120s)
-  panels = css(".masthead, .billing, .stage, .controls, .riders")
+  panels = css(".masthead, .billing, .stage, .controls, .tip, .riders")
   tab = open_tab("/")
   open_gig(tab, 12)
 
@@ -155,7 +155,10 @@ fn is_playable(tab: BrowserTab, width: Int, height: Int) -> Bool {
 }
 
 test "on a phone the cab, a long caption and every button are in view, and the cab isn't shrunk" {
-  tab = open_tab("/")
+  // Buttons are taller on a touch screen.
+  tab = open_blank_tab()
+  if each(true, false) { tab.add_touch_screen() }
+  tab.visit("/")
   tab.resize(375, 667)
   open_gig(tab, 12)
   for key in ["up", "up", "q"] { tab.press(key) }
@@ -163,6 +166,11 @@ test "on a phone the cab, a long caption and every button are in view, and the c
   expect tab.bounding_boxes(css(".controls button")).size == 11
   expect is_playable(tab, 375, 667)
   expect tab.bounding_box(css(".paint")).width >= 277.5
+
+  // This is the longest caption of all, and the shorter cabs need the whole height of the scene.
+  for key in ["shift+r", "up", "e", "up"] { tab.press(key) }
+  expect tab.has_text(css(".caption"), "Junior has nowhere to go") and is_playable(tab, 375, 667)
+  expect tab.bounding_box(css(".scene")).height >= 373.5
 }
 
 test "every gig can be played on a phone without scrolling, either way up" {

@@ -4,8 +4,10 @@ import ./rules/level { Level }
 import ./rules/moves { Move }
 
 // These lie on both sides of each size at which the layout changes.
-pub const window_widths =
-  [320, 360, 480, 640, 641, 720, 800, 860, 861, 920, 980, 1056, 1057, 1280, 1920]
+pub const window_widths = [
+  320, 360, 480, 640, 641, 720, 800, 860, 861, 920, 980, 1056, 1057, 1280, 1920,
+]
+
 pub const window_heights = [380, 559, 560, 1000]
 
 // Reads moves in shorthand. N, E, S and W are slides, `>` and `<` are pivots, and a digit is a

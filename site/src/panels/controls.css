@@ -1,5 +1,5 @@
-.controls { display: grid; grid-template-columns: auto 1fr; gap: 8px 12px }
-.pad { display: grid; grid-template-columns: repeat(3, 52px); grid-auto-rows: 46px; gap: 6px }
+.controls { display: grid; grid-template-columns: auto 1fr; gap: var(--row-gap, 8px) 12px }
+.pad { display: grid; grid-template-columns: repeat(3, 52px); grid-auto-rows: var(--pad-row, 46px); gap: 6px }
 .doors { display: grid; grid-auto-rows: 1fr; gap: 6px }
 .tools { grid-column: 1 / -1; display: flex; gap: 4px }
 .tools button { flex: 1 }

@@ -66,7 +66,14 @@ view Shell(body: Frame, radius: F64) {
     <rect class="shade" x="4" y="10" width={width} height={height} rx="40"/>
     <rect class="tires" x="30" y="-8" width="68" height={height + 16.0} rx="9"/>
     <rect class="tires" x={width - 108.0} y="-8" width="68" height={height + 16.0} rx="9"/>
-    <rect class="chrome" x={-bumper} y="30" width={width + 2.0 * bumper} height={height - 60.0} rx="10"/>
+    <rect
+      class="chrome"
+      x={-bumper}
+      y="30"
+      width={width + 2.0 * bumper}
+      height={height - 60.0}
+      rx="10"
+    />
     <rect class="paint" width={width} height={height} rx={radius}/>
   </g>
 }
