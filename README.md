@@ -19,7 +19,7 @@ It's a web page of HTML and SVG, written in Stet. Stet's pages are experimental,
 | Preview a move | Drag a little way, or point at its button | Shift, with a slide or a pivot |
 | Undo, restart or get a hint | Their buttons | Z, Shift+R and H |
 
-Point at a rider to see their choices numbered on the seats. The list strikes out the choices that are closed whatever you do next: the driver's seat, a folded seat and a full lap. While you preview a move, it also strikes out the seats that the bass would fold or end up on. A hint gives the next move of a shortest finish, or says how far to undo if there's no longer one.
+Each rider's tag has their choices in order, with a letter for a seat and a name for a lap. Point at a rider to see them numbered on the seats. The list strikes out the choices that are closed whatever you do next: the driver's seat, a folded seat and a full lap. While you preview a move, it also strikes out the seats that the bass would fold or end up on, even if a stuck rider would cancel that move. A hint gives the next move of a shortest finish, or says how far to undo if there's no longer one.
 
 ## The rules
 
@@ -47,8 +47,11 @@ A gig that's under way is kept.
 - A reload opens the gig that was on the screen. If that one had just been finished, it opens the first unfinished gig. A finished gig starts afresh when it's next opened.
 - Undo after Restart brings back the whole run that Restart cleared, and the caption says that it can. The offer lasts until a move is made, the gig is left or the page is reloaded. A canceled move or a second Restart doesn't end it. Restarting a finished gig makes no such offer.
 - If a gig's saved moves can't be read, or one of them can't be made, that gig starts afresh. So it does if they'd finish it, and they earn no score.
-- With two tabs open, playing one gig never loses another's moves. For the same gig, the last change is the one that's kept. Opening a gig, leaving it and a canceled move aren't changes. Neither tab's board changes under its player, and a reload may open either tab's gig.
+- With two tabs open, playing one gig never loses another's moves. For the same gig, the last change is the one that's kept. Opening a gig, leaving it and a canceled move aren't changes. Neither tab's board changes under its player, so a tab's set list counts the moves on its own board for the gig that it's playing. A reload goes by whichever tab last opened or changed a gig.
+- If the browser won't save the moves, the page says so, and keeps them until it's reloaded.
 - Whatever is in storage, a gig that comes back is a game that legal moves reach from its start. Leaving, reloading, restarting and undoing never lose a best score, or earn one that wasn't played.
+
+The whole cab and the whole caption always show. On a phone, so do all of the buttons, with the tip and the list below them. The board shrinks to make room for that, but a window that's at most 640 pixels wide and under 540 high may have to be scrolled.
 
 ## What's proved
 
@@ -78,11 +81,19 @@ The doors and the game:
 - A hint's route finishes the gig, and no route is shorter. If a hint says that there's no way to finish, there's none of any length, and it names the fewest moves to undo after which there is one.
 - Par earns three stars, and up to half as many moves again earns two. Recording a score never replaces a better one, or changes another gig's.
 
+Keeping a gig:
+
+- Every game, however it came to be on the screen, is one that its moves reach from its level's start, with none of them canceled.
+- An unfinished game that's written down and read back is exactly the same game, with the same moves to undo. That's for a cab of up to nine doors, since a door is saved as a digit.
+- Any text at all is read either as a fresh game, or as a game of just those moves, each of which a player could make and none of which finishes the gig.
+- A score is recorded only in playing a move, and only for a game that's won. So leaving, reloading, restarting and undoing record none.
+
 ## Where the proofs stop
 
-- They end at site/src/rules. No claim says what the page draws, which move a key or a drag asks for, that the hint on the screen is for the current game, or when a score is saved.
-- The claims share a few small definitions with the code, so a slip in one would change both: which line lies between two squares, which end of the bass is its neck, where a door's opening and its leaf are, which squares are in the cabin and the car, a level's first position, and `position_after`, by which the search calls `attempt`. These are only tested.
-- The meter and the result read the game through `Game.moves` and `Game.is_won`, which are only tested. So is what the list strikes out when there's no preview, apart from its never striking a choice that a move could give.
+- Apart from the rule on when a score is recorded, they end at site/src/rules. No claim says what the page draws, which move a key or a drag asks for, or that the hint on the screen is for the current game.
+- When a gig's moves are saved and under which key, which gig a reload opens, the offer to undo a Restart and what two tabs do are only tested. So is that a finish does get its score, under the right gig.
+- The claims share a few small definitions with the code, so a slip in one would change both: which line lies between two squares, which end of the bass is its neck, where a door's opening and its leaf are, which squares are in the cabin and the car, a level's first position, which letter a move is saved as, and `position_after`, by which the search calls `attempt`. These are only tested.
+- The meter and the result read the game through `Game.moves` and `Game.is_won`, which are only tested. So is what the list strikes out when there's no preview, apart from its never striking a choice that a move could give, and which previews count as a plan.
 - That people want only seats, and bags only the laps of people in the cab, is tested for each gig.
 - A level's starting position is checked at run time, each time that it's opened.
 - That a search for a hint ever ends is only tested, and so is which obstacle a canceled move is blamed on.
@@ -93,8 +104,10 @@ The doors and the game:
 - A plain model of the rules, in rules/model.tests, calls none of the game's code. The game agrees with it on every move from every position that can be reached in the twelve gigs, and in scrambled cabs. It works out the lines, the neck and the doors for itself, so it checks the shared definitions above.
 - Each par is the length of the proved search's route, and is found again by searching the model backward from its finishes. That search also checks the hints along random walks through every gig.
 - What a slide or a pivot sweeps is compared with a stick that's moved in small steps.
-- The displayed order of preference is read back in Chromium, by where things land on the screen. That covers each rider's tag and chips at the start of every gig, the letters on every cab's seats, and examples of the numbered choices and the struck ones. A face or a lap's dot is told by its class, and not by its pixels, and the style sheet is checked for a color of each rider's own.
-- All else that the page shows and hears. Page tests read back the list, the meter, the captions, the arrows and where things are drawn. They cover the buttons, the keys, swings of more than a full turn, drags that are interrupted, hints that are overtaken, damaged storage, windows from 320 to 1920 pixels wide and random steps. They check that no sliding door opens over the window or a doorway.
+- The displayed order of preference is read back in Chromium, by where things land on the screen. That covers each rider's tag and chips at the start of every gig, the letters on every cab's seats, and examples of the numbered choices and the struck ones. A tag's lap is read by its name, and a face by its class and not by its pixels. The style sheet is checked for a color of each rider's own.
+- Two tabs that play, undo, restart, change gigs and reload are compared, step by step, with a plain model of the rules for keeping a gig, in progress.tests.
+- The longest caption of each kind, which for moves is found by trying every one in every gig, shows whole at sixty sizes of window. Every gig's cab shows whole at six, and its buttons are in view on six phone screens, with touch and without. A wider font may make the caption's box grow.
+- All else that the page shows and hears. Page tests read back the list, the meter, the captions, the arrows and where things are drawn. They cover the buttons, the keys, swings of more than a full turn, drags that are interrupted, hints that are overtaken, damaged and full storage, windows from 320 to 1920 pixels wide and random steps. They check that no sliding door opens over the window or a doorway.
 
 The choice of notes has a test, but nobody has listened to the sound. The animations have been seen only as stills.
 
@@ -105,7 +118,7 @@ The choice of notes has a test, but nobody has listened to the sound. The animat
 | rules/ | The rules, their claims and the solver, with no vars or views. Start at shuffle.stet and moves.stet |
 | rules/proofs/ | What the solver knows as it searches, and the lemmas behind its claims |
 | gigs.stet, fleet.stet | The levels and their cabs. After changing one, `stet test` gives its true par |
-| session.stet, progress.stet | The game on the screen, and the saved scores |
+| session.stet, progress.stet | The game on the screen, and the saved scores and moves. rules/shorthand.stet writes and reads the moves |
 | scene/ | The SVG drawing, and dragging |
 | panels/ | The buttons, the list of riders, the caption and the dialogs |
 | words.stet, tune.stet | What's said and what's played for each move |
@@ -115,4 +128,5 @@ The page uses Stet's look, icons, dialog and shortcuts. It leaves out these part
 - extra/undo, because the history is inside `Game`, where the claims cover it, and a hint searches back through it.
 - extra/data_table, because the riders are a short list whose order is a rule, and mustn't be sorted.
 - extra/gestures, because it pans and zooms, and the bass moves by squares and quarter turns.
+- `storage.slot` for the moves, because each gig needs its own key and a slot's is fixed, and `storage.records`, because it loads after the board is first drawn. The scores are in a slot.
 - Toasts and tooltips, because they'd cover the board. The caption under it does their job.
