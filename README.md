@@ -51,7 +51,40 @@ A gig that's under way is kept.
 - If the browser won't save the moves, the page says so, and keeps them until it's reloaded.
 - Whatever is in storage, a gig that comes back is a game that legal moves reach from its start. Leaving, reloading, restarting and undoing never lose a best score, or earn one that wasn't played.
 
-The whole cab and the whole caption always show. On a phone, so do all of the buttons, with the tip and the list below them. The board shrinks to make room for that, but a window that's at most 640 pixels wide and under 540 high may have to be scrolled.
+### Your own gigs
+
+"Book a gig", in the set list, opens an editor on a copy of the current gig's start. A booked gig keeps to these rules, whether it comes from the editor, a link or storage.
+
+- Its title is one line of 1 to 40 characters, and isn't only spaces. Characters are Unicode code points, so some emoji count as several. Gigs may share a title.
+- It has one of the seven cabs. The window is in a hinged door, along the far side behind the driver or, in gig 11's cab, where that gig has it.
+- The bass and the street furniture are wholly on the sidewalk, and clear of each other. The bass doesn't lie across an open door, though it may lie where one would swing. The furniture may not. Its kind comes from the gig that was copied.
+- Each person or bag rides at most once, and the cab may be empty. People start on seats, and bags on seats or bare floor, one to a place and never the driver's.
+- A person has one to four choices, of which the wheel may be one, and a bag has one or two laps of people aboard. None is repeated.
+- It can be finished, and its par is the fewest moves. A par is never saved or sent, so each visit works it out afresh.
+
+In the editor:
+
+- What breaks a rule either isn't offered or is named in words. Save needs a draft with no flaw and a par, and opens the gig. Cancel changes nothing.
+- A draft belongs to its tab, and outlasts a reload. A link that's opened in that tab adds its gig and opens it behind the draft.
+- In another cab, riders and choices keep their letters, and the bass and the furniture their distance from the curb. A choice that the cab lacks is dropped. A rider whose place it lacks takes a free one, or else gets out, and the page says who did. Removing a person drops their lap from each bag's choices.
+
+In the set list:
+
+- "Your gigs" come below the twelve, oldest first. They're played and kept as the twelve are, but their stars don't count toward the 36, and finishing one offers the set list.
+- Booked gigs that differ only in title are the same gig. Saving or opening a double says so, opens the one that's there and changes nothing, even in a gig that was being edited. A copy of one of the twelve isn't a double, and has its own best and moves.
+- Edit replaces a gig, in its place in the list. A new title keeps its best and moves, and any other change starts it with neither. Delete asks first, and removes both. If that gig was on the screen, the first unfinished one of the twelve opens.
+- A tab that's playing a gig which another tab has replaced or deleted plays on, but says that the gig isn't saved, and keeps no moves or score for it.
+- Two tabs never lose each other's gigs, and a damaged one costs no other. One that can't be read isn't listed, and one that can't be finished says so and doesn't open.
+
+By a link:
+
+- "Copy link" gives at most 500 characters after the site's own address. They hold the whole gig, and no moves or scores. Opening it adds the gig and opens it, and the link then leaves the address bar, so that a reload doesn't open it again.
+- A link that's cut short, altered, breaks a rule or can't be finished says so, and adds nothing.
+- If storage is full, a new gig plays until a reload, and the page says that it isn't saved. A gig that it was to replace is kept.
+
+### The layout
+
+The whole cab and the whole caption always show. On a phone, so do all of the buttons, with the tip and the list below them. The board shrinks to make room for that, but a window that's at most 640 pixels wide and under 540 high may have to be scrolled. At 1366 by 620, the list shows every rider of any gig.
 
 ## What's proved
 
