@@ -86,6 +86,16 @@ pub fn shows_whole_caption(tab: BrowserTab) -> Bool {
     and is_inside(box, tab.bounding_box(css(".stage")))
 }
 
+// Whether every row of the list, with all that's in it, is in view without scrolling.
+pub fn shows_every_rider(tab: BrowserTab, width: Int, height: Int) -> Bool {
+  window = BoundingBox { x: 0.0, y: 0.0, width: F64(width), height: F64(height) }
+  (list, rows) = (tab.bounding_box(css(".riders ul")), tab.bounding_boxes(css(".riders ul > li")))
+  parts = tab.bounding_boxes(css(".riders .portrait, .riders .chip, .riders .name b"))
+  is_inside(list, window)
+    and rows.all(row => is_inside(row, list))
+    and parts.all(part => rows.any(row => is_inside(part, row)))
+}
+
 // What a sighted player reads in a row of marks, from left to right as they're laid out. A seat is
 // its letter, the driver's wheel is `@`, and a lap is the name that it has in writing, or whose
 // face it has. A color doesn't count.

@@ -1,9 +1,12 @@
 .riders { grid-area: riders; display: flex; flex-direction: column; min-height: 0 }
 h3 { margin: 0 0 4px; color: var(--dim); font-size: 0.7rem; letter-spacing: 0.1em; text-transform: uppercase }
 ul, ol { margin: 0; padding: 0; list-style: none }
-ul { position: relative; display: grid; grid-auto-rows: minmax(36px, 52px); gap: 3px; min-height: 0; overflow-y: auto }
+ul { position: relative; display: grid; grid-auto-rows: minmax(22px, 52px); gap: 3px; min-height: 0; overflow-y: auto }
 
+/* A row gives way in a short window, and its pictures shrink with it. */
 ul > li {
+  --portrait: min(32px, 100cqh - 2px);
+  container-type: size;
   display: flex;
   align-items: center;
   gap: 8px;
@@ -23,12 +26,12 @@ ol, .wish { display: flex; align-items: center; margin: 0 }
 .wish + .wish::before { content: "›" / ""; padding: 0 4px; color: var(--dim) }
 
 .chip {
-  --portrait: 27px;
+  --portrait: min(27px, 100cqh - 4px);
   position: relative;
   display: grid;
   place-items: center;
-  width: 27px;
-  height: 27px;
+  width: var(--portrait);
+  height: var(--portrait);
   border-radius: 7px;
   background: var(--cream);
 }

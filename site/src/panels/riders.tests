@@ -1,6 +1,6 @@
 import test_tabs { BrowserTab, css, open_tab }
 import ../gigs { gigs }
-import ../helpers { click_through, expected_marks, open_gig, read_marks, who_is }
+import ../helpers { click_through, expected_marks, open_gig, read_marks, shows_every_rider, who_is }
 
 with test_tabs
 
@@ -101,4 +101,16 @@ test "so does the preview of a pivot that would be canceled" {
   expect tab.has_text(css(".caption"), "Otis has nowhere to go")
   expect tab.texts(css(".riders li.who-otis .closed:not(.current) .sr-only"))
     == ["seat E (under the bass)", "seat D (under the bass)"]
+}
+
+test "at 1366 by 620, the list shows every rider of each of the twelve" {
+  set_time_limit(120s)
+  tab = open_tab("/")
+  tab.resize(1366, 620)
+  for number in 1..=gigs.size {
+    open_gig(tab, number)
+    expect (number, shows_every_rider(tab, 1366, 620)) == (number, true)
+  }
+
+  expect tab.count(css(".riders ul > li")) == 10
 }
