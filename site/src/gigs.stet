@@ -233,15 +233,17 @@ pub const gigs: List<Gig> = [
   },
 ]
 
+pub fn curbside(cab: Cab, open_window: Edge, furniture: Prop) -> Street {
+  Street { area: play_area(cab), cab, window: open_window, props: [furniture] }
+}
+
 // There's a lane beside the cab for the neck, three rows of sidewalk, and room behind a tailgate.
-fn curbside(cab: Cab, open_window: Edge, furniture: Prop) -> Street {
+pub fn play_area(cab: Cab) -> Area {
   (west, east) = if cab.has_trunk { (-2, 2) } else { (-3, 1) }
-  area = Area {
+  Area {
     from: Cell { x: west, y: -1 },
     to: Cell { x: cab.cabin.to.x + east, y: cab.cabin.to.y + 3 },
   }
-
-  Street { area, cab, window: open_window, props: [furniture] }
 }
 
 fn window(x: Int, y: Int, side: Side) -> Edge { Cell { x, y }.edge(side) }

@@ -34,6 +34,26 @@ pub fn Area.columns(self) -> Int { @to.x - @from.x + 1 }
 
 pub fn Area.rows(self) -> Int { @to.y - @from.y + 1 }
 
+// Its squares, in reading order.
+pub fn Area.cells(self) -> List<Cell> {
+  claim every cell: Cell { result.has(cell) == @has(cell) }
+
+  var cells = List<Cell>()
+  for y in @from.y..=@to.y {
+    invariant every cell: Cell { cells.has(cell) == (@has(cell) and cell.y < y) }
+
+    for x in @from.x..=@to.x {
+      invariant every cell: Cell {
+        cells.has(cell) == (@has(cell) and (cell.y < y or (cell.y == y and cell.x < x)))
+      }
+
+      cells.push(Cell { x, y })
+    }
+  }
+
+  cells
+}
+
 test "an edge is the same from both of its sides" (side: Side) {
   cell = Cell { x: 2, y: -1 }
   expect cell.edge(side) == cell.toward(side).edge(side.opposite)
