@@ -154,7 +154,15 @@ pub spec fn is_right(game: Game, advice: Advice) -> Bool {
   }
 }
 
-spec fn is_lost(level: Level, position: Position) -> Bool {
+// The level can be finished in this many moves, and in no fewer.
+pub spec fn is_par(level: Level, par: Int) -> Bool {
+  (any route: List<Move> { finishes(level, level.start(), route) and route.size == par })
+    and every route: List<Move> {
+      if finishes(level, level.start(), route) { par <= route.size }
+    }
+}
+
+pub spec fn is_lost(level: Level, position: Position) -> Bool {
   every route: List<Move> { not finishes(level, position, route) }
 }
 
