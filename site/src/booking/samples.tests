@@ -57,3 +57,21 @@ pub fn any_puzzle(edit rng: random.Rng) -> Puzzle {
 
   puzzle
 }
+
+// The van with every place taken, and as many choices as there can be.
+pub fn fullest() -> Puzzle {
+  var puzzle = copy_of(10).puzzle
+  places = puzzle.model.starts(:cake)
+  puzzle.riders = List.filled_by(places.size, index => {
+    who = Who.all[index]
+    wishes: List<Place> = if who.is_bag {
+      [:lap(Who.all[index - 8]), :lap(:junior)]
+    } else {
+      [1, 2, 4, 7].map(step => places[(index + step) % 9])
+    }
+
+    Rider { who, start: places[index], wishes }
+  })
+
+  puzzle
+}
