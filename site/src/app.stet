@@ -24,7 +24,7 @@ view Page() {
       <Masthead/>
       <Billing/>
       <main class="stage">
-        <div class="scene"><Board key={session.gig_index}/></div>
+        <div class="scene"><Board key={session.gig.id()}/></div>
         <Caption/>
         if session.game.is_won() { <Result on.browse={@shows_set_list = true}/> }
       </main>
@@ -59,7 +59,7 @@ view Masthead() {
 view Billing() {
   <section class="billing" aria-label="This gig">
     <hgroup>
-      <p>"Gig {session.gig_index + 1} of {gigs.size}"</p>
+      <p>if session.gig_index is some(index) { "Gig {index + 1} of {gigs.size}" } else { "Your gig" }</p>
       <h2>{session.gig.title}</h2>
     </hgroup>
     <dl class="meter">

@@ -7,8 +7,18 @@ import ./rules/grid { Area, Cell, Edge, Side }
 import ./rules/level { Level }
 import ./rules/street { Fixture, Prop, Street }
 
-// `par` is the fewest moves that will do. Best scores are saved under the title.
-pub data Gig { key title: Text, tip: Text, farewell: Text, par: Int, level: Level }
+// `par` is the fewest moves that will do. `booked_as` is the id of a gig of the player's own.
+pub data Gig {
+  key title: Text,
+  tip: Text,
+  farewell: Text,
+  par: Int,
+  level: Level,
+  booked_as: Text? = none,
+}
+
+// Its best score and its moves are saved under this.
+pub fn Gig.id(self) -> Text { @booked_as else @title }
 
 pub const gigs: List<Gig> = [
   Gig {

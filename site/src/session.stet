@@ -1,5 +1,5 @@
 // The game that's on the screen.
-import ./gigs { gigs }
+import ./gigs { Gig, gigs }
 import ./progress
 import ./rules/game { Game }
 import ./rules/moves { Move, Trial }
@@ -10,8 +10,8 @@ import ./tune { notes_for }
 // A search for a hint lets the page draw after looking at this many.
 const positions_at_a_time = 200
 
-pub var gig_index = progress.opening_gig()
-pub var game = progress.kept_game(gigs[@gig_index])
+pub var gig = progress.opening_gig()
+pub var game = progress.kept_game(@gig)
 
 // The run that Restart cleared, for as long as Undo can bring it back.
 pub var cleared: Game? = none
@@ -31,7 +31,8 @@ pub var singled_out: Int? = none
 // The hint, from when it's found until the next move.
 pub var advice: Advice? = none
 
-pub live gig = gigs[@gig_index]
+// Which of the twelve is on the screen, if it's one of them.
+pub live gig_index: Int? = gigs.find_where(listed => listed.id() == @gig.id())
 
 pub live can_undo = @game.moves() > 0 or @cleared is not none
 
@@ -82,12 +83,19 @@ pub fn undo(moves: Int = 1) {
   progress.keep(@gig, @game)
 }
 
-pub fn start(index: Int) {
+pub fn start(chosen: Gig) {
   begin_revision()
   @cleared = none
-  @gig_index = index
+  @gig = chosen
   @game = progress.kept_game(@gig)
   progress.note_on_screen(@gig, @game)
+}
+
+pub fn is_playing(id: Str) -> Bool { id == @gig.id() and not @game.is_won() }
+
+// Picking the gig that's being played leaves its board alone, whatever another tab has saved.
+pub fn pick(chosen: Gig) {
+  if is_playing(chosen.id()) { @gig = chosen } else { start(chosen) }
 }
 
 pub fn restart() {

@@ -10,7 +10,7 @@ import ../session
 pub view Result(on.browse) {
   live moves = session.game.moves()
   live earned = stars(@moves, session.gig.par)
-  live is_last = session.gig_index == gigs.size - 1
+  live next: Gig? = if session.gig_index is some(index) { gigs.get(index + 1) } else { none }
 
   <section class="result" aria-label="Result">
     <Stars count={@earned}/>
@@ -25,9 +25,9 @@ pub view Result(on.browse) {
       <button
         class="primary"
         autofocus
-        on.click={if @is_last { on.browse() } else { session.start(session.gig_index + 1) }}
+        on.click={if @next is some(gig) { session.start(gig) } else { on.browse() }}
       >
-        if @is_last { "See the set list" } else { "Next gig" }
+        if @next is none { "See the set list" } else { "Next gig" }
       </button>
     </div>
   </section>
@@ -50,32 +50,29 @@ pub view SetList(on.close) {
     </header>
     <ol>
       for index, gig in gigs {
-        <li><Ticket index={index} gig={gig} on.pick={on.close()}/></li>
+        <li><Ticket name="{index + 1}. {gig.title}" gig={gig} on.pick={on.close()}/></li>
       }
     </ol>
   </dialog.Dialog>
 }
 
-view Ticket(index: Int, gig: Gig, on.pick) {
+view Ticket(name: Str, gig: Gig, on.pick) {
   var kept_moves = progress.kept_game(gig).moves()
   live other_tabs = storage.watch(
     progress.moves_key(gig),
     on.outside_change: @kept_moves = progress.kept_game(gig).moves(),
   )
 
-  live is_current = index == session.gig_index
-
-  // Picking the gig that's being played leaves its board alone, whatever another tab has saved.
-  live is_being_played = @is_current and not session.game.is_won()
-  live moves_in = if @is_being_played { session.game.moves() } else { @kept_moves }
+  live is_current = gig.id() == session.gig.id()
+  live moves_in = if session.is_playing(gig.id()) { session.game.moves() } else { @kept_moves }
 
   fn pick() {
-    if not @is_being_played { session.start(index) }
+    session.pick(gig)
     on.pick()
   }
 
   <button class="plain ticket" aria-current={@is_current} autofocus={@is_current} on.click={pick()}>
-    <b>"{index + 1}. {gig.title}"</b>
+    <b>{name}</b>
     <Stars count={progress.stars_for(gig)}/>
     <small>
       if progress.best(gig) is some(best) { "Best {best} · " }

@@ -1,18 +1,18 @@
 // The player's best result in each gig.
 import json { Json }
 
-// `best` has the fewest moves for each gig that's been finished, by its title.
+// `best` has the fewest moves for each gig that's been finished, by its id.
 pub data Scores { best: Map<Text, Int> = Map() }
 Scores is Json
 
-pub fn Scores.record(edit self, title: Str, moves: Int) {
+pub fn Scores.record(edit self, id: Str, moves: Int) {
   // A worse try never replaces a better one, and no other gig's score is touched.
-  claim @best.get(title) == min(moves, (old @best).get(title) else moves)
-  claim every other, score in old @best { other == title or @best.get(other) == score }
-  claim every other, _ in @best { other == title or (old @best).has(other) }
+  claim @best.get(id) == min(moves, (old @best).get(id) else moves)
+  claim every other, score in old @best { other == id or @best.get(other) == score }
+  claim every other, _ in @best { other == id or (old @best).has(other) }
 
-  if @best.get(title) is some(best) and best <= moves { return }
-  @best[title] = moves
+  if @best.get(id) is some(best) and best <= moves { return }
+  @best[id] = moves
 }
 
 // Par earns three stars, and up to half as many moves again earns two.
