@@ -20,6 +20,10 @@
 body { background: var(--night); color: var(--cream) }
 dialog { border-color: var(--line); background: var(--panel); color: var(--cream) }
 
+/* These keep clear of the buttons. */
+.toasts { --toasts-inset: 12px auto auto 50%; translate: -50% 0 }
+.toast { overflow-wrap: anywhere }
+
 @media (prefers-reduced-motion: reduce) {
   *, *::before, *::after { animation: none !important; transition: none !important }
 }
@@ -77,6 +81,10 @@ dialog { border-color: var(--line); background: var(--panel); color: var(--cream
 .billing { grid-area: billing; display: grid; grid-template-columns: 1fr auto; gap: 8px 10px; align-content: start; align-items: center }
 .billing hgroup p { margin: 0; color: var(--taxi); font-size: 0.75rem; font-weight: 700; letter-spacing: 0.1em; text-transform: uppercase }
 .billing h2 { margin: 0; font-size: 1.3rem; line-height: 1.2 }
+
+/* A title that a player typed keeps its spaces, and may be one long word. */
+.gig-title { white-space: pre-wrap; overflow-wrap: anywhere }
+
 .tip { grid-area: tip; margin: 0; color: var(--dim); font-size: 0.92rem; line-height: 1.4 }
 .unsaved { grid-column: 1 / -1; margin: 0; color: var(--alarm); font-size: 0.8rem }
 

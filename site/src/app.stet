@@ -1,4 +1,7 @@
 import icons { Icon }
+import widgets/toasts
+import ./book
+import ./desk
 import ./gigs { gigs }
 import ./keys
 import ./panels/caption { Caption }
@@ -6,6 +9,7 @@ import ./panels/controls { Controls }
 import ./panels/help { Help }
 import ./panels/results { Result, SetList }
 import ./panels/riders { Riders }
+import ./panels/waiting { Waiting }
 import ./progress
 import ./rules/scores { Scores }
 import ./scene/board { Board }
@@ -15,13 +19,26 @@ import ./sound
 // Only a move records a score, so leaving, reloading, restarting and undoing can't earn one.
 claim never uses Scores.record except [session.play]
 
-var shows_set_list = false
-var shows_help = false
+live shows_board = desk.awaited is none
 
 view Page() {
-  <div class="page dark" on.keydown={keys.press(event)} on.keyup={keys.release(event)}>
+  <div
+    class="dark"
+    on.keydown={if @shows_board { keys.press(event) }}
+    on.keyup={keys.release(event)}
+  >
+    if desk.awaited is some(title) { <Waiting title={title}/> } else { <Playing key={desk.admissions}/> }
+    <toasts.ToastList/>
+  </div>
+}
+
+view Playing() {
+  var shows_set_list = false
+  var shows_help = false
+
+  <div class="page">
     <div class="first-screen">
-      <Masthead/>
+      <Masthead on.browse={@shows_set_list = true} on.help={@shows_help = true}/>
       <Billing/>
       <main class="stage">
         <div class="scene"><Board key={session.gig.id()}/></div>
@@ -37,13 +54,13 @@ view Page() {
   </div>
 }
 
-view Masthead() {
+view Masthead(on.browse, on.help) {
   <header class="masthead">
     <h1>"Double Bass, " <small>"Small Taxi"</small></h1>
-    <button class="ghost" aria-label="Set list" on.click={@shows_set_list = true}>
+    <button class="ghost" aria-label="Set list" on.click={on.browse()}>
       <Icon name={icons.list_music}/><span class="wide-only">"Set list"</span>
     </button>
-    <button class="ghost" aria-label="How to play" on.click={@shows_help = true}>
+    <button class="ghost" aria-label="How to play" on.click={on.help()}>
       <Icon name={icons.circle_question_mark}/><span class="wide-only">"How to play"</span>
     </button>
     <button
@@ -60,14 +77,22 @@ view Billing() {
   <section class="billing" aria-label="This gig">
     <hgroup>
       <p>if session.gig_index is some(index) { "Gig {index + 1} of {gigs.size}" } else { "Your gig" }</p>
-      <h2>{session.gig.title}</h2>
+      <h2 class="gig-title">{session.gig.title}</h2>
     </hgroup>
     <dl class="meter">
       <div><dt>"Moves"</dt><dd>"{session.game.moves()}"</dd></div>
       <div><dt>"Par"</dt><dd>"{session.gig.par}"</dd></div>
     </dl>
-    if progress.has_unsaved_moves {
-      <p class="unsaved" role="alert">"Your moves can't be saved, so a reload will lose them."</p>
-    }
+    if unsaved_warning() is some(warning) { <p class="unsaved" role="alert">{warning}</p> }
   </section>
+}
+
+fn unsaved_warning() -> Text? {
+  if session.gig.booked_as is some(id) {
+    if book.is_unsaved(id) { return "Storage is full, so this gig isn't saved." }
+    if book.find(id) is none { return "Another tab changed or deleted this gig. It isn't saved." }
+  }
+
+  if progress.has_unsaved_moves { return "Your moves can't be saved, so a reload will lose them." }
+  none
 }

@@ -1,4 +1,6 @@
-import test_tabs { BoundingBox, BrowserTab, css }
+import test_tabs { BoundingBox, BrowserTab, css, wait }
+import ./booking/link { code_for }
+import ./booking/puzzle { Booking }
 import ./rules/cast { Who }
 import ./rules/level { Level }
 import ./rules/moves { Move }
@@ -47,6 +49,31 @@ pub fn click_through(tab: BrowserTab, route: Str) {
 pub fn open_gig(tab: BrowserTab, number: Int) {
   tab.click("Set list")
   tab.click(css(".set-list li:nth-of-type({number}) button"))
+}
+
+pub fn link_to(booking: Booking) -> Text { "/#gig={code_for(booking)}" }
+
+// In a test, a worker takes 10 ms to find a par.
+pub fn await_pars() { wait(100ms) }
+
+pub fn follow(tab: BrowserTab, address: Str) {
+  tab.visit(address)
+  await_pars()
+}
+
+pub fn reload(tab: BrowserTab) {
+  tab.reload()
+  await_pars()
+}
+
+// What the toasts say, without their buttons.
+pub fn notices(tab: BrowserTab) -> List<Text> {
+  tab.texts(css(".toast")).map(words => words.replace(" ×", ""))
+}
+
+// The gig's title and its meter, as in "Side Door: 2 of 5".
+pub fn billing(tab: BrowserTab) -> Text {
+  "{tab.texts(css(".billing h2"))[0]}: {tab.texts(css(".meter dd")).join(" of ")}"
 }
 
 // The gig's number and the meter's count of moves, as in "Gig 1 of 12: 3".

@@ -1,6 +1,7 @@
 // The scores and the gigs that are under way, which are kept in the browser.
 import page { Storage }
 import storage
+import ./book
 import ./gigs { Gig, gigs }
 import ./rules/game { Game }
 import ./rules/scores { Scores, stars }
@@ -27,22 +28,34 @@ fn first_unfinished() -> Gig { gigs.first_where(gig => best(gig) is none) else g
 pub fn record(gig: Gig, game: Game) {
   proved require game.is_won()
 
-  moves = game.moves()
-  @saved.change(it => it.record(gig.id(), moves))
+  if is_gone(gig) { return }
+  (id, moves) = (gig.id(), game.moves())
+  @saved.change(it => it.record(id, moves))
+}
+
+// Another tab may replace or delete a booked gig while it's being played here.
+fn is_gone(gig: Gig) -> Bool { gig.booked_as is some(id) and not book.still_has(id) }
+
+// Removes a booked gig's best score and its moves.
+pub fn forget(id: Str) {
+  if @saved.value.best.has(id) { @saved.change(it => it.forget(id)) }
+  _ = Storage.set(:local, moves_key(id), none)
+  _ = @unsaved.swap_remove(id)
 }
 
 // Each gig has a key of its own, so that neither damage nor another tab's save can touch the rest.
-pub fn moves_key(gig: Gig) -> Text { "moves/{gig.id()}" }
+pub fn moves_key(id: Str) -> Text { "moves/{id}" }
 
 pub fn kept_game(gig: Gig) -> Game {
   if @unsaved.get(gig.id()) is some(letters) { return resume(gig.level, letters) }
-  resume(gig.level, Storage.get(:local, moves_key(gig)) else "")
+  resume(gig.level, Storage.get(:local, moves_key(gig.id())) else "")
 }
 
 // This replaces what any tab has kept of the gig, so it's only for a game that has just changed.
 pub fn keep(gig: Gig, game: Game) {
+  if is_gone(gig) { return }
   letters = if game.is_won() { "" } else { spell(game) }
-  if Storage.set(:local, moves_key(gig), if letters.is_empty() { none } else { letters }) {
+  if Storage.set(:local, moves_key(gig.id()), if letters.is_empty() { none } else { letters }) {
     _ = @unsaved.swap_remove(gig.id())
   } else {
     @unsaved[gig.id()] = letters
@@ -55,7 +68,10 @@ pub fn note_on_screen(gig: Gig, game: Game) {
   _ = Storage.set(:local, on_screen_key, if game.is_won() { none } else { gig.id() })
 }
 
+pub fn on_screen_id() -> Text? { Storage.get(:local, on_screen_key) }
+
+// A booked gig opens later, once its par is known.
 pub fn opening_gig() -> Gig {
-  id = Storage.get(:local, on_screen_key)
+  id = on_screen_id()
   gigs.first_where(gig => gig.id() == id) else first_unfinished()
 }

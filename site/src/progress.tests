@@ -223,7 +223,7 @@ test "two tabs keep their games, offers and scores as a plain model says" {
     }
 
     for gig in 0..2 {
-      expect (tabs[which].stored(:local, moves_key(gigs[gig])) else "") == plain.kept[gig]
+      expect (tabs[which].stored(:local, moves_key(gigs[gig].id())) else "") == plain.kept[gig]
     }
   }
 

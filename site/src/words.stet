@@ -1,4 +1,6 @@
 // What the page calls things, and how it tells what a move did.
+import ./booking/flaws { Flaw, longest_title }
+import ./booking/puzzle { most_choices }
 import ./rules/bass { Motion }
 import ./rules/cab { Cab, Door }
 import ./rules/cast { Place, Who }
@@ -138,8 +140,42 @@ fn stuck_news(level: Level, motion: Motion, trial: Trial) -> Text {
   "{subject(rider.who)} has nowhere to go: {listing(reasons)}. So nobody moves."
 }
 
-fn subject(who: Who) -> Text {
-  if who.is_bag { "The {who.label.lower_ascii()}" } else { who.label }
+pub fn flaw_text(cab: Cab, flaw: Flaw) -> Text {
+  match flaw {
+    :no_title => "The gig needs a title."
+    :long_title => "The title has more than {longest_title} characters."
+    :title_of_several_lines => "The title has more than one line."
+    :wrong_window => "That window doesn't roll down."
+    :furniture_off_sidewalk => "The street furniture isn't on the sidewalk."
+    :furniture_in_swing => "A door would swing through the street furniture."
+    :bass_off_sidewalk => "The bass isn't wholly on the sidewalk."
+    :bass_on_furniture => "The bass is on the street furniture."
+    :bass_across_door => "The bass lies across an open door."
+    :rides_twice(who) => "{subject(who)} rides twice."
+    :wrong_start(who, place) => "{subject(who)} can't start {at_place(cab, place)}."
+    :shared_start(first, second, place) =>
+      "{subject(first)} and {mention(second)} both start {at_place(cab, place)}."
+    :no_choice(who) => "{subject(who)} needs a choice."
+    :too_many_choices(who) => "{subject(who)} has more than {most_choices(who)} choices."
+    :repeated_choice(who) => "{subject(who)} has the same choice twice."
+    :wrong_choice(who) if who.is_bag => "{subject(who)} can only choose laps of people aboard."
+    :wrong_choice(who) => "{subject(who)} can only choose this cab's seats, or the wheel."
+  }
+}
+
+fn at_place(cab: Cab, place: Place) -> Text {
+  match place {
+    :spot(cell) if not cab.cabin.has(cell) => "outside the cab"
+    :spot(cell) if cell == cab.driver or cab.seat_at(cell) is not none =>
+      "in {place_name(cab, place)}"
+    else => "on {place_name(cab, place)}"
+  }
+}
+
+fn subject(who: Who) -> Text { capitalized(mention(who)) }
+
+fn mention(who: Who) -> Text {
+  if who.is_bag { "the {who.label.lower_ascii()}" } else { who.label }
 }
 
 pub fn capitalized(words: Str) -> Text { words[..1].upper_ascii() + words[1..] }

@@ -20,6 +20,8 @@ data Packed is Bytes {
   riders: List<PackedRider>,
 }
 
+pub const id_prefix = "booked/"
+
 const columns = 8
 const first_lap = columns * columns
 const checksum_size = 4
@@ -85,7 +87,7 @@ pub fn read_code(code: Str) -> Booking? {
 }
 
 // The name that a booked gig, its best score and its moves are kept under.
-pub fn id_for(puzzle: Puzzle) -> Text { "booked/{code_for(Booking { title: "", puzzle })}" }
+pub fn id_for(puzzle: Puzzle) -> Text { "{id_prefix}{code_for(Booking { title: "", puzzle })}" }
 
 // So no score or run can pass from one puzzle to another.
 pub proof fn ids_differ(one: Puzzle, other: Puzzle) {

@@ -59,7 +59,7 @@ pub view SetList(on.close) {
 view Ticket(name: Str, gig: Gig, on.pick) {
   var kept_moves = progress.kept_game(gig).moves()
   live other_tabs = storage.watch(
-    progress.moves_key(gig),
+    progress.moves_key(gig.id()),
     on.outside_change: @kept_moves = progress.kept_game(gig).moves(),
   )
 

@@ -15,6 +15,15 @@ pub fn Scores.record(edit self, id: Str, moves: Int) {
   @best[id] = moves
 }
 
+pub fn Scores.forget(edit self, id: Str) {
+  // No other gig's score is touched.
+  claim not @best.has(id)
+  claim every other, score in old @best { other == id or @best.get(other) == score }
+  claim every other, _ in @best { (old @best).has(other) }
+
+  _ = @best.swap_remove(id)
+}
+
 // Par earns three stars, and up to half as many moves again earns two.
 pub fn stars(moves: Int, par: Int) -> Int {
   claim if par >= 0 {

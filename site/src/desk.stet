@@ -1,0 +1,112 @@
+// The booking desk, where a gig of the player's own is taken in and opened.
+import router
+import widgets/toasts
+import ./book { Entry }
+import ./booking/flaws { booking_flaws }
+import ./booking/link { id_for, read_code }
+import ./booking/par { Playable }
+import ./booking/puzzle { Booking }
+import ./gigs { Gig }
+import ./pars
+import ./progress
+import ./session
+import ./words { flaw_text }
+
+const link_prefix = "gig="
+
+// A gig from the book, which opens once its par is known.
+var wanted: Booking? = book.find(progress.on_screen_id() else "")?.booking
+
+// This goes up with each gig that's admitted, which closes any dialog over the board.
+pub var admissions = 0
+
+// A link may have been cut short anywhere.
+live has_link = router.fragment().starts_with(link_prefix)
+  or (not router.fragment().is_empty() and link_prefix.starts_with(router.fragment()))
+
+live linked: Booking? = read_code(router.fragment().strip_prefix(link_prefix) else "")
+
+// The title of a gig that's about to open.
+pub live awaited: Text? = if @linked is some(booking) and booking_flaws(booking).is_empty() {
+  booking.title
+} else {
+  @wanted?.title
+}
+
+// Once a link has been followed it leaves the address, so that a reload doesn't follow it again.
+task follow_link {
+  run while @has_link
+  restart on router.fragment()
+
+  if await take_in(@linked) is some(reason) {
+    toasts.show("{reason} Nothing was added.", kind: :error, duration: 0s)
+  }
+
+  router.replace("/")
+}
+
+// Returns why not, if the gig is refused.
+fn take_in(sent: Booking?) -> Text? {
+  booking = sent else return "This link is cut short, or can't be read."
+  if booking_flaws(booking).first() is some(flaw) {
+    return "This link's gig breaks a rule. {flaw_text(booking.puzzle.model.cab(), flaw)}"
+  }
+
+  :playable(playable) =
+    await pars.work_out(booking.puzzle) else return "This link's gig can't be finished."
+  admit(booking.title, playable)
+  none
+}
+
+task open_wanted {
+  run while not @has_link
+  restart on @wanted
+
+  booking = @wanted else return
+  if await pars.work_out(booking.puzzle) is :playable(playable) {
+    session.pick(gig_of(booking.title, playable))
+  } else {
+    toasts.show("“{booking.title}” can't be finished.", kind: :error, duration: 0s)
+  }
+
+  @wanted = none
+}
+
+pub fn stop_waiting() {
+  if @has_link { router.replace("/") } else { @wanted = none }
+}
+
+// Adds a gig to the book, and opens it.
+pub fn admit(title: Str, playable: Playable) {
+  @wanted = none
+  @admissions += 1
+  book.refresh()
+  id = id_for(playable.puzzle)
+  if book.find(id) is some(double) { return open_double(double, playable) }
+
+  // A damaged gig may have left a score or some moves behind.
+  progress.forget(id)
+  booking = Booking { title, puzzle: playable.puzzle }
+  book.put(Entry { id, number: book.next_number(), booking })
+  session.start(gig_of(title, playable))
+}
+
+fn open_double(entry: Entry, playable: Playable) {
+  toasts.show("You already have this gig, as “{entry.booking.title}”.", duration: 10s)
+  if book.is_unsaved(entry.id) { book.put(entry) }
+  session.pick(gig_of(entry.booking.title, playable))
+}
+
+pub fn gig_of(title: Str, playable: Playable) -> Gig {
+  claim result.level == playable.puzzle.level() and result.par == playable.par
+  claim result.id() == id_for(playable.puzzle)
+
+  Gig {
+    title,
+    tip: "To edit or share this gig, see the set list.",
+    farewell: "Whoever booked this cab has some explaining to do.",
+    par: playable.par,
+    level: playable.puzzle.level(),
+    booked_as: id_for(playable.puzzle),
+  }
+}

@@ -1,0 +1,131 @@
+import test_tabs { BrowserTab, css, open_blank_tab, open_tab, role }
+import ./booking/samples { copy_of, side_door, spot }
+import ./helpers {
+  await_pars, billing, click_through, follow, link_to, notices, open_gig, reload, standing,
+}
+
+with test_tabs
+
+fn booked_keys(tab: BrowserTab) -> List<Text> {
+  tab.stored_keys(:local).filter(key => key.contains("booked/"))
+}
+
+test "a link adds its gig and opens it, and a reload keeps to the gig on the screen" {
+  tab = open_tab(link_to(side_door()))
+  await_pars()
+  expect billing(tab) == "Side Door: 0 of 5" and standing(tab) == "Your gig: 0"
+  expect tab.address() == "/" and notices(tab) == []
+  click_through(tab, "<E")
+  reload(tab)
+  expect billing(tab) == "Side Door: 2 of 5" and notices(tab) == []
+  open_gig(tab, 2)
+  reload(tab)
+  expect standing(tab) == "Gig 2 of 12: 0"
+}
+
+test "a booked gig is played by today's rules, and ends at the set list" {
+  tab = open_tab("/")
+  follow(tab, link_to(side_door()))
+  click_through(tab, "<E")
+  tab.hover("Slide up")
+  expect tab.texts(css(".caption > *")) == ["Preview", "Cleo scoots to seat A and Otis to seat B."]
+  for key in ["shift+r", "z"] { tab.press(key) }
+  click_through(tab, "NN1")
+  expect tab.texts(css(".score")) == ["5 moves, with a par of 5."]
+  expect tab.count(css(".result .earned")) == 3 and not tab.is_visible("Next gig")
+  tab.click("See the set list")
+  expect tab.texts(css(".total")) == ["0 of 36 stars"]
+  reload(tab)
+  expect standing(tab) == "Gig 1 of 12: 0"
+}
+
+test "a link to a gig that's there under another title says so, and opens that one" {
+  tab = open_tab("/")
+  follow(tab, link_to(side_door()))
+  click_through(tab, "<E")
+  open_gig(tab, 2)
+  tab.click("Set list")
+  follow(tab, link_to(Booking { ..side_door(), title: "Stage Door" }))
+  expect notices(tab) == ["You already have this gig, as “Side Door”."]
+  expect billing(tab) == "Side Door: 2 of 5" and tab.count(css("dialog")) == 0
+}
+
+fn bad_link(fault: Str) -> Text {
+  whole = link_to(side_door())
+  var booking = side_door()
+  match fault {
+    "last character" => return whole[..whole.size - 1]
+    "half" => return whole[..whole.size / 2]
+    "nearly all" => return "/#gi"
+    "not a code" => return "/#gig=%E0%<b>"
+    "both in A" => booking.puzzle.riders[0].start = spot(0, 0)
+    "at the wheel" => booking.puzzle.riders[0].start = spot(2, 0)
+    "only A" => booking.puzzle.riders[0].wishes = [spot(0, 0)]
+    "far away" => booking.puzzle.bass.middle.x = 1 << 52
+    else => booking.title = "x".repeat(41)
+  }
+
+  link_to(booking)
+}
+
+test "a bad link says what's wrong, adds nothing, and leaves gig 1 under way" {
+  set_time_limit(120s)
+  tab = open_tab("/")
+  click_through(tab, "E>N")
+  (unreadable, rule) =
+    ("This link is cut short, or can't be read.", "This link's gig breaks a rule.")
+  for (fault, reason) in [
+    ("last character", unreadable),
+    ("half", unreadable),
+    ("nearly all", unreadable),
+    ("not a code", unreadable),
+    ("both in A", "{rule} Cleo and Otis both start in seat A."),
+    ("at the wheel", "{rule} Cleo can't start in the driver's seat."),
+    ("only A", "This link's gig can't be finished."),
+    ("far away", "{rule} The bass isn't wholly on the sidewalk."),
+    ("long title", "{rule} The title has more than 40 characters."),
+  ] {
+    follow(tab, bad_link(fault))
+    expect notices(tab) == ["{reason} Nothing was added."]
+    expect standing(tab) == "Gig 1 of 12: 3" and booked_keys(tab) == [] and tab.address() == "/"
+    tab.click("Dismiss")
+  }
+
+  click_through(tab, "NN1")
+  expect tab.is_visible("Next gig")
+}
+
+test "after a bad link in a new tab, the booked gig that was on the screen comes back" {
+  first = open_tab("/")
+  follow(first, link_to(side_door()))
+  click_through(first, "<")
+  second = open_tab(bad_link(each("half", "only A")))
+  await_pars()
+  expect billing(second) == "Side Door: 1 of 5" and notices(second).size == 1
+}
+
+test "nothing can be played while a par is being worked out, and the wait can be called off" {
+  tab = open_tab(link_to(side_door()))
+  expect tab.texts(css(".waiting > *")) == ["Side Door", "Working out the par…", "Cancel"]
+  tab.press("right")
+  tab.click("Cancel")
+  await_pars()
+  expect standing(tab) == "Gig 1 of 12: 0" and booked_keys(tab) == [] and tab.address() == "/"
+}
+
+test "if storage is full a link's gig still plays, and the page says that it isn't saved" {
+  tab = open_tab("/")
+  tab.set_storage_full(true)
+  follow(tab, link_to(side_door()))
+  click_through(tab, "<E")
+  expect tab.texts(css(".unsaved")) == ["Storage is full, so this gig isn't saved."]
+  expect billing(tab) == "Side Door: 2 of 5" and booked_keys(tab) == []
+
+  // Opening it again tries once more.
+  tab.set_storage_full(false)
+  follow(tab, link_to(side_door()))
+  click_through(tab, "N")
+  expect tab.count(css(".unsaved")) == 0
+  reload(tab)
+  expect billing(tab) == "Side Door: 3 of 5"
+}

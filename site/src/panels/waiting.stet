@@ -1,0 +1,10 @@
+// What shows while a booked gig's par is being worked out, before it opens.
+import ../desk
+
+pub view Waiting(title: Str) {
+  <main class="waiting">
+    <h2 class="gig-title">{title}</h2>
+    <p role="status">"Working out the par…"</p>
+    <button on.click={desk.stop_waiting()}>"Cancel"</button>
+  </main>
+}
