@@ -22,7 +22,7 @@ dialog { border-color: var(--line); background: var(--panel); color: var(--cream
 
 /* These keep clear of the buttons. */
 .toasts { --toasts-inset: 12px auto auto 50%; translate: -50% 0 }
-.toast { overflow-wrap: anywhere }
+.toast, dialog.confirm { overflow-wrap: anywhere }
 
 @media (prefers-reduced-motion: reduce) {
   *, *::before, *::after { animation: none !important; transition: none !important }

@@ -1,4 +1,5 @@
 import icons { Icon }
+import widgets/dialog
 import widgets/toasts
 import ./book
 import ./desk
@@ -28,6 +29,7 @@ view Page() {
     on.keyup={keys.release(event)}
   >
     if desk.awaited is some(title) { <Waiting title={title}/> } else { <Playing key={desk.admissions}/> }
+    <dialog.ConfirmDialog/>
     <toasts.ToastList/>
   </div>
 }

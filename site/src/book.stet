@@ -53,6 +53,12 @@ pub fn put(entry: Entry) {
   refresh()
 }
 
+pub fn remove(id: Str) {
+  _ = Storage.set(:local, id, none)
+  _ = @unsaved.swap_remove(id)
+  refresh()
+}
+
 fn read_all() -> List<Entry> {
   Storage.keys(:local).filter(key => key.starts_with(id_prefix)).filter_map(key => read_entry(key))
 }

@@ -1,9 +1,11 @@
 // The booking desk, where a gig of the player's own is taken in and opened.
+import browser
 import router
+import widgets/dialog
 import widgets/toasts
 import ./book { Entry }
 import ./booking/flaws { booking_flaws }
-import ./booking/link { id_for, read_code }
+import ./booking/link { code_for, id_for, read_code }
 import ./booking/par { Playable }
 import ./booking/puzzle { Booking }
 import ./gigs { Gig }
@@ -33,6 +35,8 @@ pub live awaited: Text? = if @linked is some(booking) and booking_flaws(booking)
   @wanted?.title
 }
 
+pub fn full_link(booking: Booking) -> Text { "{window.origin}/#{link_prefix}{code_for(booking)}" }
+
 // Once a link has been followed it leaves the address, so that a reload doesn't follow it again.
 task follow_link {
   run while @has_link
@@ -57,6 +61,8 @@ fn take_in(sent: Booking?) -> Text? {
   admit(booking.title, playable)
   none
 }
+
+pub fn open(booking: Booking) { @wanted = booking }
 
 task open_wanted {
   run while not @has_link
@@ -95,6 +101,25 @@ fn open_double(entry: Entry, playable: Playable) {
   toasts.show("You already have this gig, as “{entry.booking.title}”.", duration: 10s)
   if book.is_unsaved(entry.id) { book.put(entry) }
   session.pick(gig_of(entry.booking.title, playable))
+}
+
+pub action ask_to_delete(entry: Entry) {
+  skip if running
+
+  is_sure = await dialog.confirm(
+    "Delete “{entry.booking.title}”?",
+    detail: "Its best score and its moves go too.",
+    accept: "Delete",
+    is_destructive: true,
+  )
+  if not is_sure { return }
+  discard(entry.id)
+  if session.gig.id() == entry.id { session.start(progress.first_unfinished()) }
+}
+
+fn discard(id: Str) {
+  book.remove(id)
+  progress.forget(id)
 }
 
 pub fn gig_of(title: Str, playable: Playable) -> Gig {

@@ -23,7 +23,7 @@ pub fn best(gig: Gig) -> Int? { @saved.value.best.get(gig.id()) }
 
 pub fn stars_for(gig: Gig) -> Int { best(gig).map(moves => stars(moves, gig.par)) else 0 }
 
-fn first_unfinished() -> Gig { gigs.first_where(gig => best(gig) is none) else gigs[0] }
+pub fn first_unfinished() -> Gig { gigs.first_where(gig => best(gig) is none) else gigs[0] }
 
 pub fn record(gig: Gig, game: Game) {
   proved require game.is_won()

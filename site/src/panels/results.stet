@@ -6,6 +6,7 @@ import ../gigs { Gig, gigs }
 import ../progress
 import ../rules/scores { stars }
 import ../session
+import ./booked { YourGigs }
 
 pub view Result(on.browse) {
   live moves = session.game.moves()
@@ -53,10 +54,11 @@ pub view SetList(on.close) {
         <li><Ticket name="{index + 1}. {gig.title}" gig={gig} on.pick={on.close()}/></li>
       }
     </ol>
+    <YourGigs on.close={on.close()}/>
   </dialog.Dialog>
 }
 
-view Ticket(name: Str, gig: Gig, on.pick) {
+pub view Ticket(name: Str, gig: Gig, on.pick) {
   var kept_moves = progress.kept_game(gig).moves()
   live other_tabs = storage.watch(
     progress.moves_key(gig.id()),
@@ -72,7 +74,7 @@ view Ticket(name: Str, gig: Gig, on.pick) {
   }
 
   <button class="plain ticket" aria-current={@is_current} autofocus={@is_current} on.click={pick()}>
-    <b>{name}</b>
+    <b class="gig-title">{name}</b>
     <Stars count={progress.stars_for(gig)}/>
     <small>
       if progress.best(gig) is some(best) { "Best {best} · " }
@@ -81,6 +83,17 @@ view Ticket(name: Str, gig: Gig, on.pick) {
     if @moves_in > 0 {
       <span class="under-way">"{@moves_in.with_noun("move", "moves")} in"</span>
     }
+  </button>
+}
+
+// The ticket of a booked gig that has no par, or none yet.
+pub view Unrated(title: Str, is_pending: Bool, on.pick) {
+  <button class="plain ticket" disabled={not is_pending} on.click={on.pick()}>
+    <b class="gig-title">{title}</b>
+    <Stars count={0}/>
+    <small>
+      if is_pending { "Working out the par…" } else { "Can't be finished" }
+    </small>
   </button>
 }
 
