@@ -3,7 +3,7 @@
 import ../fleet
 import ../gigs { curbside, play_area }
 import ../rules/bass { Bass }
-import ../rules/cab { Cab }
+import ../rules/cab { Cab, Door }
 import ../rules/cast { Place, Rider, Who }
 import ../rules/grid { Area, Cell, Side }
 import ../rules/level { Level }
@@ -50,6 +50,10 @@ pub fn Model.windows(self) -> List<Window> {
   }
 
   windows
+}
+
+pub fn Model.door_with(self, window: Window) -> Door? {
+  @cab().doors.first_where(door => door.cell == window.cell and door.side == window.side)
 }
 
 // Where a rider may start in this cab: its seats, and then for a bag its bare floor.
