@@ -3,6 +3,8 @@ import widgets/dialog
 import widgets/toasts
 import ./book
 import ./desk
+import ./draft
+import ./editor/editor { Editor }
 import ./gigs { gigs }
 import ./keys
 import ./panels/caption { Caption }
@@ -20,7 +22,7 @@ import ./sound
 // Only a move records a score, so leaving, reloading, restarting and undoing can't earn one.
 claim never uses Scores.record except [session.play]
 
-live shows_board = desk.awaited is none
+live shows_board = draft.current is none and desk.awaited is none
 
 view Page() {
   <div
@@ -28,7 +30,13 @@ view Page() {
     on.keydown={if @shows_board { keys.press(event) }}
     on.keyup={keys.release(event)}
   >
-    if desk.awaited is some(title) { <Waiting title={title}/> } else { <Playing key={desk.admissions}/> }
+    if draft.current is some(shown) {
+      <Editor shown={shown}/>
+    } else if desk.awaited is some(title) {
+      <Waiting title={title}/>
+    } else {
+      <Playing key={desk.admissions}/>
+    }
     <dialog.ConfirmDialog/>
     <toasts.ToastList/>
   </div>

@@ -8,6 +8,7 @@ import ./booking/flaws { booking_flaws }
 import ./booking/link { code_for, id_for, read_code }
 import ./booking/par { Playable }
 import ./booking/puzzle { Booking }
+import ./draft
 import ./gigs { Gig }
 import ./pars
 import ./progress
@@ -59,6 +60,10 @@ fn take_in(sent: Booking?) -> Text? {
   :playable(playable) =
     await pars.work_out(booking.puzzle) else return "This link's gig can't be finished."
   admit(booking.title, playable)
+  if draft.current is not none {
+    toasts.show("“{booking.title}” is open behind your draft. Cancel to see it.", duration: 10s)
+  }
+
   none
 }
 

@@ -92,6 +92,21 @@ pub fn choose(tab: BrowserTab, number: Int, button: Str) {
   tab.click(if button == "Play" { css("{row} .ticket") } else { css("{row} button", text: button) })
 }
 
+// Opens the editor on a copy of one of the twelve.
+pub fn book_from(tab: BrowserTab, number: Int) {
+  open_gig(tab, number)
+  open_set_list(tab)
+  tab.click("Book a gig")
+}
+
+// What the editor says of the par, once it's had time to work it out.
+pub fn par_shown(tab: BrowserTab) -> Text {
+  await_pars()
+  tab.texts(css(".par"))[0]
+}
+
+pub fn remarks(tab: BrowserTab) -> List<Text> { tab.texts(css(".remarks span")) }
+
 // Deletes a booked gig, and closes the set list.
 pub fn delete(tab: BrowserTab, number: Int) {
   choose(tab, number, "Delete")

@@ -1,6 +1,6 @@
 // What the page calls things, and how it tells what a move did.
 import ./booking/flaws { Flaw, longest_title }
-import ./booking/puzzle { most_choices }
+import ./booking/puzzle { Model, Window, most_choices }
 import ./rules/bass { Motion }
 import ./rules/cab { Cab, Door }
 import ./rules/cast { Place, Who }
@@ -161,6 +161,16 @@ pub fn flaw_text(cab: Cab, flaw: Flaw) -> Text {
     :wrong_choice(who) if who.is_bag => "{subject(who)} can only choose laps of people aboard."
     :wrong_choice(who) => "{subject(who)} can only choose this cab's seats, or the wheel."
   }
+}
+
+pub fn no_room_text(left_out: [Who]) -> Text {
+  "This cab has no room for {listing(left_out.map(mention))}."
+}
+
+pub fn window_name(model: Model, window: Window) -> Text {
+  if model.door_with(window) is some(door) { return "In the {door.name}" }
+  side = if window.side is :north { "Far side" } else { "Curb side" }
+  "{side}, by {place_name(model.cab(), :spot(window.cell))}"
 }
 
 fn at_place(cab: Cab, place: Place) -> Text {

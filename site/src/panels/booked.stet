@@ -3,13 +3,18 @@ import icons { Icon }
 import widgets/toasts
 import ../book { Entry }
 import ../desk
+import ../draft
 import ../pars
+import ../session
 import ./results { Ticket, Unrated }
 
 pub view YourGigs(on.close) {
   <section class="your-gigs" aria-labelledby="your-gigs-title" tabindex="-1">
     <header>
       <h3 id="your-gigs-title">"Your gigs"</h3>
+      <button class="primary" on.click={draft.begin(session.gig)}>
+        <Icon name={icons.plus}/>"Book a gig"
+      </button>
     </header>
     if book.entries.is_empty() {
       <p class="muted">"You have none yet. Book one, or open a friend's link."</p>

@@ -1,4 +1,5 @@
 // The whole scene, from the road up.
+import ../rules/street { Street }
 import ../session
 import ./carried { CarriedBass }
 import ./chain { Chain }
@@ -13,25 +14,11 @@ pub view Board() {
   live street = session.game.level.street
   live area = frame(@street.area)
 
-  // Where the play area ends at the hood, the view goes on to a little past the bumper.
-  live width = max(@area.right(), nose(@street.cab) + 10.0) - @area.x
-
-  <svg
-    class="board"
+  <Backdrop
+    street={@street}
     class.leaving={session.game.is_won()}
-    viewBox="{@area.x} {@area.y - 24.0} {@width} {@area.height + 32.0}"
-    role="img"
     aria-label="The cab and the bass, seen from above"
   >
-    <Curb street={@street}/>
-    <rect
-      id="play-area"
-      x={@area.x}
-      y={@area.y}
-      width={@area.width}
-      height={@area.height}
-      fill="none"
-    />
     <g class="ride">
       <Taxi street={@street} folded={session.game.position.folded}/>
       <Doors/>
@@ -49,6 +36,32 @@ pub view Board() {
         <g class="runner"><Bassist/></g>
       </g>
     }
+  </Backdrop>
+}
+
+// The street, for a cab and all that's in it to be drawn on.
+pub view Backdrop(street: Street, children: view(), ...svg) {
+  live area = frame(street.area)
+
+  // Where the play area ends at the hood, the view goes on to a little past the bumper.
+  live width = max(@area.right(), nose(street.cab) + 10.0) - @area.x
+
+  <svg
+    class="board"
+    viewBox="{@area.x} {@area.y - 24.0} {@width} {@area.height + 32.0}"
+    role="img"
+    ...
+  >
+    <Curb street={street}/>
+    <rect
+      id="play-area"
+      x={@area.x}
+      y={@area.y}
+      width={@area.width}
+      height={@area.height}
+      fill="none"
+    />
+    children()
   </svg>
 }
 

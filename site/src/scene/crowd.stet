@@ -1,5 +1,7 @@
 // Everyone in the cab, and the labels that say where they'd go.
+import ../rules/cab { Cab }
 import ../rules/cast { Place, Rider }
+import ../rules/grid { Cell }
 import ../session
 import ../tune { hop_ms }
 import ./figures { Driver, Figure, SeatMark }
@@ -7,15 +9,36 @@ import ./geometry { center, locate }
 
 pub view Crowd() {
   live level = session.game.level
-  live wheel = center(@level.street.cab.driver)
+
+  <Occupied cab={@level.street.cab} folded={session.game.position.folded}>
+    for index, rider in @level.riders { <Seated index={index} rider={rider}/> }
+  </Occupied>
+}
+
+// Everyone in their starting place, for a gig that isn't being played.
+pub view StartingCrowd(cab: Cab, riders: [Rider]) {
+  <Occupied cab={cab} folded={[]}>
+    for rider in riders {
+      at = locate(rider.start, riders, riders.map(it => it.start))
+      <g class="rider who-{rider.who.name}" transform="translate({at.x} {at.y})">
+        <g class="bounce"><Figure who={rider.who}/></g>
+        <WishTag cab={cab} wishes={rider.wishes}/>
+      </g>
+    }
+  </Occupied>
+}
+
+// The driver, then the riders, and the seats' letters over them.
+view Occupied(cab: Cab, folded: [Cell], children: view()) {
+  live wheel = center(cab.driver)
 
   <g class="driver" transform="translate({@wheel.x} {@wheel.y})"><Driver/></g>
-  for index, rider in @level.riders { <Seated index={index} rider={rider}/> }
-  for seat in @level.street.cab.seats {
+  children()
+  for seat in cab.seats {
     at = center(seat.cell)
     <g
       class="letter"
-      class.down={session.game.position.folded.has(seat.cell)}
+      class.down={folded.has(seat.cell)}
       transform="translate({at.x + 34.0} {at.y - 34.0})"
     >
       <rect x="-12" y="-12" width="24" height="24" rx="7"/>
@@ -43,7 +66,7 @@ view Seated(index: Int, rider: Rider) {
       <g class="bounce" key={if @turn is none { 0 } else { session.revision }}>
         <Figure who={rider.who} is_worried={session.shown?.stuck_rider() == index}/>
       </g>
-      if not @is_on_lap { <WishTag wishes={rider.wishes}/> }
+      if not @is_on_lap { <WishTag cab={session.game.level.street.cab} wishes={rider.wishes}/> }
     </g>
   </g>
 }
@@ -57,7 +80,7 @@ fn turn_to_move(index: Int, place: Place) -> Int? {
 
 // A rider's preferences in small: seats by their letters, and laps by their owners' names. An
 // initial could be taken for a seat, and a face is too small to make out here.
-view WishTag(wishes: [Place]) {
+view WishTag(cab: Cab, wishes: [Place]) {
   widths = wishes.map(wish => mark_width(wish))
   width = widths.sum()
 
@@ -71,7 +94,7 @@ view WishTag(wishes: [Place]) {
           <text textLength={widths[rank] - 7.0} lengthAdjust="spacingAndGlyphs">{owner.label}</text>
         </g>
         :spot(cell) => <g transform="translate({x} 0)">
-          <SeatMark cab={session.game.level.street.cab} cell={cell}/>
+          <SeatMark cab={cab} cell={cell}/>
         </g>
       }
     }

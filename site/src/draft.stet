@@ -1,0 +1,95 @@
+// The gig that's in the editor. It's kept for this tab alone, so two tabs can each have one.
+import json { Json }
+import page { Storage }
+import ./booking/changes { in_cab }
+import ./booking/flaws { Flaw, booking_flaws, puzzle_flaws }
+import ./booking/link { code_for, read_code }
+import ./booking/par { Playable }
+import ./booking/puzzle { Booking, Model, Puzzle }
+import ./desk
+import ./gigs { Gig }
+import ./pars
+import ./rules/cast { Who }
+
+const draft_key = "draft"
+
+// `replaces` is the id of the booked gig that's being edited.
+pub data Draft { booking: Booking, replaces: Text? = none }
+
+data Stored { code: Text, replaces: Text? = none }
+Stored is Json { is_saved = true }
+
+pub var current: Draft? = read_draft()
+
+pub var is_unsaved = false
+
+// Whoever the latest change left out, because the new cab had no room for them.
+pub var left_out = List<Who>()
+
+// The draft's puzzle and its par, if it can be saved.
+pub live ready: Playable? = if @current?.booking is some(booking)
+    and booking_flaws(booking).is_empty()
+    and pars.rating_of(booking.puzzle) is some(:playable(playable)) {
+  playable
+} else {
+  none
+}
+
+task find_par {
+  restart on @current?.booking.puzzle
+
+  puzzle = @current?.booking.puzzle else return
+  if puzzle_flaws(puzzle).is_empty() { _ = await pars.work_out(puzzle) }
+}
+
+pub fn begin(gig: Gig) {
+  keep(Draft { booking: Booking { title: gig.title, puzzle: Puzzle.of(gig.level) } })
+}
+
+pub fn set_title(title: Str) {
+  var next = @current else return
+  next.booking.title = title
+  keep(next)
+}
+
+pub fn set_puzzle(puzzle: Puzzle) {
+  var next = @current else return
+  next.booking.puzzle = puzzle
+  keep(next)
+}
+
+pub fn change_cab(model: Model) {
+  before = copy (@current else return).booking.puzzle
+  after = in_cab(before, model)
+  set_puzzle(after)
+  aboard = after.riders.map(rider => rider.who)
+  @left_out = before.riders.map(rider => rider.who).filter(who => not aboard.has(who))
+}
+
+pub fn save() {
+  playable = @ready else return
+  desk.admit((@current else return).booking.title, playable)
+  close()
+}
+
+pub fn close() { keep(none) }
+
+fn keep(next: Draft?) {
+  @current = next
+  @left_out = []
+  text = next.map(it => json.encode(Stored { code: code_for(it.booking), replaces: it.replaces }))
+  @is_unsaved = not Storage.set(:session, draft_key, text)
+}
+
+fn read_draft() -> Draft? {
+  stored = try json.try_decode<Stored>(try Storage.get(:session, draft_key))
+  booking = try read_code(stored.code)
+  if not puzzle_flaws(booking.puzzle).all(can_be_made) { return none }
+  Draft { booking, replaces: stored.replaces }
+}
+
+// The editor never offers what would make any other flaw, and couldn't show it.
+fn can_be_made(flaw: Flaw) -> Bool {
+  flaw is :furniture_in_swing | :bass_on_furniture | :bass_across_door
+    or flaw is :shared_start(_, _, _) | :no_choice(_)
+}

@@ -1,0 +1,91 @@
+// The screen on which a gig is booked.
+import ../booking/flaws { booking_flaws, puzzle_flaws }
+import ../booking/puzzle { Booking, Model, Puzzle }
+import ../draft { Draft }
+import ../pars
+import ../words { flaw_text, no_room_text, window_name }
+import ./picture { Picture }
+
+pub view Editor(shown: Draft) {
+  live puzzle = shown.booking.puzzle
+
+  <div class="editor">
+    <header>
+      <h1 tabindex="-1" autofocus>"Book a gig"</h1>
+      <Par puzzle={@puzzle}/>
+      <button on.click={draft.close()}>"Cancel"</button>
+      <button class="primary" disabled={draft.ready is none} on.click={draft.save()}>"Save"</button>
+    </header>
+    <div class="preview">
+      <Picture puzzle={@puzzle}/>
+      <Remarks shown={shown}/>
+    </div>
+    <main class="fields">
+      <label>
+        "Title"
+        <input autocomplete="off" value={shown.booking.title} on.input={draft.set_title(value)}/>
+      </label>
+      <Cabs chosen={@puzzle.model}/>
+      <Windows puzzle={@puzzle}/>
+    </main>
+  </div>
+}
+
+view Par(puzzle: Puzzle) {
+  live rating = pars.rating_of(puzzle)
+
+  <p class="par" class.found={@rating is some(:playable(_))} role="status">
+    match @rating {
+      some(:playable(playable)) => "Par {playable.par}"
+      some(:unfinishable) => "Can't be finished"
+      _ if puzzle_flaws(puzzle).is_empty() => "Working out the par…"
+      else => "No par yet"
+    }
+  </p>
+}
+
+// What's wrong with the draft, and what the player should know before saving it.
+view Remarks(shown: Draft) {
+  live flaws = booking_flaws(shown.booking)
+
+  <p class="remarks" role="status">
+    if not draft.left_out.is_empty() { <span class="aside">{no_room_text(draft.left_out)}</span> }
+    for index, flaw in @flaws key index {
+      <span class="flaw">{flaw_text(shown.booking.puzzle.model.cab(), flaw)}</span>
+    }
+    if draft.is_unsaved {
+      <span class="aside">"Storage is full, so a reload will lose these changes."</span>
+    }
+  </p>
+}
+
+// These are buttons, since the arrow keys would take a select through cabs that lose riders.
+view Cabs(chosen: Model) {
+  <fieldset>
+    <legend>"Cab"</legend>
+    <div class="cabs">
+      for model in Model.all {
+        <button aria-pressed={model == chosen} on.click={draft.change_cab(model)}>
+          {model.label}
+        </button>
+      }
+    </div>
+  </fieldset>
+}
+
+view Windows(puzzle: Puzzle) {
+  live windows = puzzle.model.windows()
+  live chosen = @windows.find(puzzle.window) else panic("a window that isn't offered")
+
+  <label>
+    "Window"
+    <select
+      value={@chosen}
+      on.change={draft.set_puzzle(Puzzle { ..puzzle, window: @windows[value] })}
+    >
+      for index, window in @windows key index {
+        <option value="{index}">{window_name(puzzle.model, window)}</option>
+      }
+    </select>
+  </label>
+}

@@ -1,0 +1,2 @@
+.scenery, .wood { pointer-events: none }
+.wood { filter: drop-shadow(0 0 6px #000a) }
