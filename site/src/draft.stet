@@ -1,7 +1,7 @@
 // The gig that's in the editor. It's kept for this tab alone, so two tabs can each have one.
 import json { Json }
 import page { Storage }
-import ./booking/changes { in_cab }
+import ./booking/changes { bass_within, in_cab, nearest_in }
 import ./booking/flaws { Flaw, booking_flaws, puzzle_flaws }
 import ./booking/link { code_for, read_code }
 import ./booking/par { Playable }
@@ -9,7 +9,9 @@ import ./booking/puzzle { Booking, Model, Puzzle }
 import ./desk
 import ./gigs { Gig }
 import ./pars
+import ./rules/bass { Bass }
 import ./rules/cast { Who }
+import ./rules/grid { Cell }
 
 const draft_key = "draft"
 
@@ -52,7 +54,7 @@ pub fn set_title(title: Str) {
   keep(next)
 }
 
-pub fn set_puzzle(puzzle: Puzzle) {
+pub fn set_puzzle(take puzzle: Puzzle) {
   var next = @current else return
   next.booking.puzzle = puzzle
   keep(next)
@@ -64,6 +66,19 @@ pub fn change_cab(model: Model) {
   set_puzzle(after)
   aboard = after.riders.map(rider => rider.who)
   @left_out = before.riders.map(rider => rider.who).filter(who => not aboard.has(who))
+}
+
+// Neither of these leaves the sidewalk, though they may pass through each other or a door.
+pub fn place_bass(bass: Bass) {
+  var puzzle = (@current else return).booking.puzzle
+  puzzle.bass = bass_within(puzzle.model.sidewalk(), bass)
+  set_puzzle(puzzle)
+}
+
+pub fn place_furniture(cell: Cell) {
+  var puzzle = (@current else return).booking.puzzle
+  puzzle.furniture.cell = nearest_in(puzzle.model.sidewalk(), cell)
+  set_puzzle(puzzle)
 }
 
 pub fn save() {

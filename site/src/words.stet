@@ -29,7 +29,7 @@ pub table excuse(snag: Snag) -> Str {
   :full_lap   => "full"
 }
 
-table direction(side: Side) -> Str {
+pub table direction(side: Side) -> Str {
   :north => "up"
   :east  => "right"
   :south => "down"

@@ -5,6 +5,7 @@ import ../draft { Draft }
 import ../pars
 import ../words { flaw_text, no_room_text, window_name }
 import ./picture { Picture }
+import ./sidewalk { Sidewalk }
 
 pub view Editor(shown: Draft) {
   live puzzle = shown.booking.puzzle
@@ -27,6 +28,7 @@ pub view Editor(shown: Draft) {
       </label>
       <Cabs chosen={@puzzle.model}/>
       <Windows puzzle={@puzzle}/>
+      <Sidewalk puzzle={@puzzle}/>
     </main>
   </div>
 }

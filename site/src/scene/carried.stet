@@ -1,6 +1,7 @@
 // The bass as the player handles it. It follows a drag, and a move is made each time that it has
 // gone a whole square or a quarter turn. Letting go rounds to the nearer position.
 import page
+import ../rules/street { Street }
 import ../session
 import ./geometry { Point, center, frame, square, winding }
 import ./grip { Grip, Pull }
@@ -22,7 +23,7 @@ pub view CarriedBass() {
     if event.button != 0 or @held is not none or session.game.is_won() { return }
     @hold = Hold {
       pointer: event.id,
-      grip: Grip(session.game.position.bass, pointer_at(event) else return),
+      grip: Grip(session.game.position.bass, pointer_at(event, session.game.level.street) else return),
       revision: session.revision,
     }
   }
@@ -30,7 +31,7 @@ pub view CarriedBass() {
   fn drag(event: PointerEvent) {
     current = @held else return
     if current.pointer != event.id { return }
-    pointer = pointer_at(event) else return
+    pointer = pointer_at(event, session.game.level.street) else return
     var grip = current.grip.moved_to(session.game.position.bass, pointer)
     pull = follow(edit grip, pointer)
     @hold = Hold { pointer: event.id, grip, revision: session.revision, pull }
@@ -101,9 +102,10 @@ fn leaning(tug: Pull?) -> (Point, F64) {
   }
 }
 
-fn pointer_at(event: PointerEvent) -> Point? {
+// Where the pointer is, in the drawing of this street.
+pub fn pointer_at(event: PointerEvent, street: Street) -> Point? {
   box = try page.rect("#play-area")
-  area = frame(session.game.level.street.area)
+  area = frame(street.area)
   scale = area.width / box.width
   Point {
     x: area.x + (event.client_x - box.x) * scale,
