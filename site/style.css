@@ -17,7 +17,7 @@
   --glide: 200ms cubic-bezier(0.3, 0.7, 0.3, 1);
 }
 
-body { background: var(--night); color: var(--cream) }
+body, .app { background: var(--night); color: var(--cream) }
 dialog { border-color: var(--line); background: var(--panel); color: var(--cream) }
 
 /* These keep clear of the buttons. */

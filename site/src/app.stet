@@ -26,7 +26,7 @@ live shows_board = draft.current is none and desk.awaited is none
 
 view Page() {
   <div
-    class="dark"
+    class="app dark"
     on.keydown={if @shows_board { keys.press(event) }}
     on.keyup={keys.release(event)}
   >
@@ -86,7 +86,9 @@ view Masthead(on.browse, on.help) {
 view Billing() {
   <section class="billing" aria-label="This gig">
     <hgroup>
-      <p>if session.gig_index is some(index) { "Gig {index + 1} of {gigs.size}" } else { "Your gig" }</p>
+      <p>
+        if session.gig_index is some(index) { "Gig {index + 1} of {gigs.size}" } else { "Your gig" }
+      </p>
       <h2 class="gig-title">{session.gig.title}</h2>
     </hgroup>
     <dl class="meter">
@@ -100,9 +102,14 @@ view Billing() {
 fn unsaved_warning() -> Text? {
   if session.gig.booked_as is some(id) {
     if book.is_unsaved(id) { return "Storage is full, so this gig isn't saved." }
-    if book.find(id) is none { return "Another tab changed or deleted this gig. It isn't saved." }
+    if book.find(id) is none {
+      return "Another tab changed or deleted this gig. It isn't saved."
+    }
   }
 
-  if progress.has_unsaved_moves { return "Your moves can't be saved, so a reload will lose them." }
+  if progress.has_unsaved_moves {
+    return "Your moves can't be saved, so a reload will lose them."
+  }
+
   none
 }

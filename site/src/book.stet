@@ -22,8 +22,9 @@ var unsaved = Map<Text, Entry>()
 live other_tabs = storage.watch(id_prefix, on.outside_change: refresh())
 
 // They're oldest first. Two tabs that book at the same moment may use the same number.
-pub live entries = (@saved.filter(entry => not @unsaved.has(entry.id)) + @unsaved.values())
-  .sorted_by(entry => (entry.number, entry.id))
+pub live entries = (
+  @saved.filter(entry => not @unsaved.has(entry.id)) + @unsaved.values()
+).sorted_by(entry => (entry.number, entry.id))
 
 pub fn find(id: Str) -> Entry? { @entries.first_where(entry => entry.id == id) }
 

@@ -1,7 +1,7 @@
 // The gig that's in the editor. It's kept for this tab alone, so two tabs can each have one.
 import json { Json }
 import page { Storage }
-import ./booking/changes { bass_within, in_cab, nearest_in }
+import ./booking/changes { bass_within, free_start, in_cab, nearest_in }
 import ./booking/flaws { Flaw, booking_flaws, puzzle_flaws }
 import ./booking/link { code_for, read_code }
 import ./booking/par { Playable }
@@ -10,7 +10,7 @@ import ./desk
 import ./gigs { Gig }
 import ./pars
 import ./rules/bass { Bass }
-import ./rules/cast { Who }
+import ./rules/cast { Rider, Who }
 import ./rules/grid { Cell }
 
 const draft_key = "draft"
@@ -78,6 +78,20 @@ pub fn place_bass(bass: Bass) {
 pub fn place_furniture(cell: Cell) {
   var puzzle = (@current else return).booking.puzzle
   puzzle.furniture.cell = nearest_in(puzzle.model.sidewalk(), cell)
+  set_puzzle(puzzle)
+}
+
+// They go last on the list, with no choices yet.
+pub fn add_rider(who: Who) {
+  var puzzle = (@current else return).booking.puzzle
+  start = free_start(puzzle, who) else return
+  puzzle.riders.push(Rider { who, start, wishes: [] })
+  set_puzzle(puzzle)
+}
+
+pub fn set_rider(changed: Rider) {
+  var puzzle = (@current else return).booking.puzzle
+  puzzle.riders = puzzle.riders.map(rider => if rider.who == changed.who { changed } else { rider })
   set_puzzle(puzzle)
 }
 

@@ -1,4 +1,4 @@
-import test_tabs { BoundingBox, BrowserTab, css, wait }
+import test_tabs { BoundingBox, BrowserTab, css, role, wait }
 import ./booking/link { code_for }
 import ./booking/puzzle { Booking }
 import ./rules/cast { Who }
@@ -103,6 +103,28 @@ pub fn book_from(tab: BrowserTab, number: Int) {
 pub fn par_shown(tab: BrowserTab) -> Text {
   await_pars()
   tab.texts(css(".par"))[0]
+}
+
+// Replaces a rider's choices in the editor, by pointer.
+pub fn set_choices(tab: BrowserTab, who: Who, choices: [Str]) {
+  chips = ".entry.who-{who.name} .chip"
+  for _ in 0..tab.count(css(chips)) { tab.click(css("{chips}:nth-child(1 of .chip) .chip-remove")) }
+  for choice in choices {
+    tab.click("{who.label}'s choices")
+    tab.click(role(:option, choice))
+    tab.press("escape")
+  }
+}
+
+// Each row of the editor's list, as in "Cleo: Seat C: D A".
+pub fn lineup(tab: BrowserTab) -> List<Text> {
+  tab.texts(css(".entry b")).map(name => {
+    who = Who.all.first_where(who => who.label == name) else panic("nobody is called {name}")
+    index = tab.value("{name}'s start").to_int() else panic("no start is chosen")
+    start = tab.texts(css(".entry.who-{who.name} select option"))[index]
+    chips = tab.texts(css(".entry.who-{who.name} .chip")).map(chip => chip.replace(" ×", ""))
+    "{name}: {start}: {chips.join(" ")}"
+  })
 }
 
 pub fn remarks(tab: BrowserTab) -> List<Text> { tab.texts(css(".remarks span")) }

@@ -173,6 +173,22 @@ pub fn window_name(model: Model, window: Window) -> Text {
   "{side}, by {place_name(model.cab(), :spot(window.cell))}"
 }
 
+// The bare floor is told apart by the seat that's behind it.
+pub fn start_name(cab: Cab, place: Place) -> Text {
+  if place is :spot(cell) and cab.seat_at(cell) is none {
+    return "Floor by {choice_name(cab, :spot(cell.toward(:west)))}"
+  }
+
+  capitalized(place_name(cab, place))
+}
+
+pub fn choice_name(cab: Cab, place: Place) -> Text {
+  match place {
+    :lap(owner) => owner.label
+    :spot(cell) => if cab.seat_at(cell) is some(seat) { "{seat.letter}" } else { "Wheel" }
+  }
+}
+
 fn at_place(cab: Cab, place: Place) -> Text {
   match place {
     :spot(cell) if not cab.cabin.has(cell) => "outside the cab"

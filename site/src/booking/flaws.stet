@@ -45,7 +45,8 @@ fn title_flaws(title: Str) -> List<Flaw> {
 pub fn puzzle_flaws(puzzle: Puzzle) -> List<Flaw> {
   claim result.is_empty() == is_legal(puzzle)
 
-  // Nobody starts under the bass, at the wheel or on someone else, and the bass is in nothing solid.
+  // Nobody starts under the bass, at the wheel or on someone else, and the bass is in nothing
+  // solid.
   claim if result.is_empty() { is_clear(puzzle.level(), puzzle.level().start()) }
   claim if result.is_empty() { is_seated(puzzle.level(), puzzle.level().start()) }
 

@@ -20,18 +20,20 @@ h1 { margin: 0 auto 0 0; font-size: clamp(1rem, 4.5vw, 1.6rem); line-height: 1.1
 
 /* Its height is fixed, so that the picture doesn't move under a hand that's dragging the bass. */
 .remarks { box-sizing: border-box; height: 4.6em; margin: 0; padding: 0.25em 10px; overflow-y: auto; align-content: safe center; background: var(--panel); line-height: 1.3; text-align: center }
-.remarks span + span { margin-left: 0.4em }
+.remarks small { font-size: inherit }
 .flaw { color: var(--alarm) }
-.aside { color: var(--taxi) }
+.warning { color: var(--taxi) }
 
 .fields { grid-area: fields; position: relative; display: grid; grid-template-columns: minmax(0, 1fr); align-content: start; gap: 14px; padding: 2px 4px 8px; overflow-y: auto }
 .fields label, .fields fieldset { margin: 0 }
+
+.fields :global(.multi-select), .fields :global(select), .fields input { background-color: var(--night) }
 
 .cabs { display: flex; flex-wrap: wrap; gap: 6px }
 .cabs [aria-pressed="true"] { border-color: var(--taxi); background: var(--taxi); color: var(--night) }
 
 @media (max-width: 860px) and (orientation: portrait), (max-width: 640px) and (min-height: 480px) {
-  .editor { grid-template: "header" auto "preview" 40dvh "fields" minmax(0, 1fr) / minmax(0, 1fr); gap: 6px; padding: 6px 8px 0 }
+  .editor { grid-template: "header" auto "preview" 46dvh "fields" minmax(0, 1fr) / minmax(0, 1fr); gap: 6px; padding: 6px 8px 0 }
   .preview { margin-inline: -8px; border-radius: 0 }
   .par, .remarks { font-size: 0.82rem }
 }

@@ -4,6 +4,7 @@ import ../booking/puzzle { Booking, Model, Puzzle }
 import ../draft { Draft }
 import ../pars
 import ../words { flaw_text, no_room_text, window_name }
+import ./lineup { Lineup }
 import ./picture { Picture }
 import ./sidewalk { Sidewalk }
 
@@ -29,6 +30,7 @@ pub view Editor(shown: Draft) {
       <Cabs chosen={@puzzle.model}/>
       <Windows puzzle={@puzzle}/>
       <Sidewalk puzzle={@puzzle}/>
+      <Lineup puzzle={@puzzle}/>
     </main>
   </div>
 }
@@ -48,17 +50,29 @@ view Par(puzzle: Puzzle) {
 
 // What's wrong with the draft, and what the player should know before saving it.
 view Remarks(shown: Draft) {
-  live flaws = booking_flaws(shown.booking)
+  live puzzle = shown.booking.puzzle
+  live flaws = booking_flaws(shown.booking).map(flaw => flaw_text(@puzzle.model.cab(), flaw))
+  live warnings = list_warnings()
 
   <p class="remarks" role="status">
-    if not draft.left_out.is_empty() { <span class="aside">{no_room_text(draft.left_out)}</span> }
-    for index, flaw in @flaws key index {
-      <span class="flaw">{flaw_text(shown.booking.puzzle.model.cab(), flaw)}</span>
-    }
-    if draft.is_unsaved {
-      <span class="aside">"Storage is full, so a reload will lose these changes."</span>
+    for warning in @warnings { <span class="warning">"{warning} "</span> }
+    for index, flaw in @flaws key index { <span class="flaw">"{flaw} "</span> }
+    if @warnings.is_empty() and @flaws.is_empty() {
+      <small class="muted">
+        "Drag the bass or the {@puzzle.furniture.fixture.label} to place it."
+      </small>
     }
   </p>
+}
+
+fn list_warnings() -> List<Text> {
+  var warnings = List<Text>()
+  if not draft.left_out.is_empty() { warnings.push(no_room_text(draft.left_out)) }
+  if draft.is_unsaved {
+    warnings.push("Storage is full, so a reload will lose these changes.")
+  }
+
+  warnings
 }
 
 // These are buttons, since the arrow keys would take a select through cabs that lose riders.

@@ -20,7 +20,9 @@ pub view Picture(puzzle: Puzzle) {
   <Backdrop street={@street} aria-label="The start of this gig, seen from above">
     <g class="scenery" key={puzzle.model}>
       <Taxi street={@street} folded={[]}/>
-      for door in @street.cab.doors { <DoorLeaf door={door} street={@street} is_open={true}/> }
+      for door in @street.cab.doors {
+        <DoorLeaf door={door} street={@street} is_open={true}/>
+      }
       <StartingCrowd cab={@street.cab} riders={puzzle.riders}/>
     </g>
     <g

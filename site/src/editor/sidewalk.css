@@ -1,6 +1,5 @@
 .sidewalk { display: flex; flex-wrap: wrap; gap: 4px 16px }
 fieldset { margin: 0 }
-small { flex-basis: 100% }
 
 .pad { display: grid; grid-template: "counterclockwise north clockwise" "west south east"; gap: 4px }
 .pad button { width: 44px; touch-action: manipulation }

@@ -34,7 +34,6 @@ pub view Sidewalk(puzzle: Puzzle) {
         />
       </div>
     </fieldset>
-    <small class="muted">"You can also drag them in the picture."</small>
   </div>
 }
 

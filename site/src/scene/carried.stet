@@ -23,7 +23,10 @@ pub view CarriedBass() {
     if event.button != 0 or @held is not none or session.game.is_won() { return }
     @hold = Hold {
       pointer: event.id,
-      grip: Grip(session.game.position.bass, pointer_at(event, session.game.level.street) else return),
+      grip: Grip(
+        session.game.position.bass,
+        pointer_at(event, session.game.level.street) else return,
+      ),
       revision: session.revision,
     }
   }

@@ -66,7 +66,9 @@ view Seated(index: Int, rider: Rider) {
       <g class="bounce" key={if @turn is none { 0 } else { session.revision }}>
         <Figure who={rider.who} is_worried={session.shown?.stuck_rider() == index}/>
       </g>
-      if not @is_on_lap { <WishTag cab={session.game.level.street.cab} wishes={rider.wishes}/> }
+      if not @is_on_lap {
+        <WishTag cab={session.game.level.street.cab} wishes={rider.wishes}/>
+      }
     </g>
   </g>
 }

@@ -1,0 +1,136 @@
+import test_tabs { BrowserTab, becomes_true, css, open_blank_tab, open_tab, role }
+import ../helpers {
+  await_pars, billing, book_from, click_through, follow, lineup, open_gig, open_set_list, par_shown,
+  place_of, reload, remarks, set_choices, your_gigs, choose,
+}
+
+with test_tabs
+
+test "Side Door is booked from gig 1, outlasts a reload as a draft, and is finished in 5" {
+  tab = open_tab("/")
+  book_from(tab, 1)
+  expect par_shown(tab) == "Par 6"
+  set_choices(tab, :cleo, ["A"])
+  expect par_shown(tab) == "Can't be finished" and tab.is_disabled("Save")
+  set_choices(tab, :cleo, ["A", "D"])
+  tab.type("Window", "In the door")
+  tab.type("Title", "Side Door")
+  expect par_shown(tab) == "Par 5"
+
+  reload(tab)
+  expect tab.value("Title") == "Side Door" and par_shown(tab) == "Par 5"
+  expect tab.count(css(".door .window")) == 1
+  expect lineup(tab) == ["Cleo: Seat C: A D", "Otis: Seat A: B D", "Hazel: Seat E: D B"]
+  tab.click("Save")
+  click_through(tab, "<EN")
+  expect place_of(tab, :cleo) == "seat A" and place_of(tab, :otis) == "seat B"
+  click_through(tab, "N1")
+  expect tab.count(css(".result .earned")) == 3
+  open_set_list(tab)
+  expect tab.texts(css(".total")) == ["0 of 36 stars"]
+  expect your_gigs(tab) == ["Side Door, Best 5 · Par 5"]
+}
+
+test "moving Hazel above Otis makes another puzzle of gig 7, which a link gives to a friend" {
+  title = `<b>Café & "Co" #1?`
+  tab = open_tab("/")
+  book_from(tab, 7)
+  expect par_shown(tab) == "Par 11"
+  tab.press_in("Move Hazel", "space")
+  for key in ["up", "space"] { tab.press(key) }
+  expect tab.texts(css(".entry b"))[..3] == ["Cleo", "Hazel", "Otis"] and par_shown(tab) == "Par 9"
+  tab.type("Title", title)
+  tab.click("Save")
+  choose(tab, 1, "Copy link")
+
+  friend = open_blank_tab(browser: "friend")
+  follow(friend, "/#{(tab.copied() else "").cut('#').1 else ""}")
+  expect billing(friend) == "{title}: 0 of 9"
+  friend.click("Hint")
+  expect becomes_true(10s, () => friend.has_text(css(".caption"), "You can finish in 9 moves."))
+  click_through(friend, "E<NNW")
+  expect [Who.hazel, :cleo, :otis, :dot].map(who => place_of(friend, who))
+    == ["seat A", "seat D", "seat B", "seat G"]
+  click_through(friend, "EWN1")
+  expect friend.texts(css(".score")) == ["9 moves, with a par of 9."]
+
+  open_gig(friend, 7)
+  click_through(friend, "E<NNW")
+  expect friend.texts(css(".caption b")) == ["Canceled"]
+}
+
+test "gig 12 without the cake keeps its title, and shares nothing with gig 12" {
+  tab = open_tab("/")
+  open_gig(tab, 12)
+  click_through(tab, "NN<")
+  book_from(tab, 12)
+  rows = lineup(tab)
+  expect rows[0] == "Cleo: Seat H: D G B" and rows[8] == "Sax case: Seat C: Otis Hazel"
+  expect rows[5] == "Junior: Seat I: Wheel H G D" and rows[7] == "Cake: Floor by C: Otis"
+  expect par_shown(tab) == "Par 24"
+  tab.click("Remove Cake")
+  expect par_shown(tab) == "Par 7"
+  tab.click("Save")
+  expect billing(tab) == "'Round Midnight: 0 of 7"
+  click_through(tab, "NN<NN12")
+  expect your_gigs(tab) == ["'Round Midnight, Best 7 · Par 7"]
+  open_set_list(tab)
+  expect tab.texts(css("ol > li:last-child .ticket > :not(.stars)"))
+    == ["12. 'Round Midnight", "Par 24", "3 moves in"]
+}
+
+test "gig 3 keeps its letters in another cab, and a bag whose only lap has gone needs a choice" {
+  tab = open_tab("/")
+  book_from(tab, 3)
+  before = lineup(tab)
+  for cab in ["Sedan", "Bubble car"] {
+    tab.click(cab)
+    expect lineup(tab) == before
+  }
+
+  expect par_shown(tab) == "Par 7"
+  tab.click("Add Cat")
+  set_choices(tab, :cat, ["Cleo"])
+  expect lineup(tab)[4] == "Cat: Seat E: Cleo" and par_shown(tab) == "Can't be finished"
+  expect tab.is_disabled("Add Dot")
+  tab.click("Remove Cleo")
+  expect lineup(tab)[2] == "Snare: Seat A: Otis" and remarks(tab) == ["The cat needs a choice."]
+  expect par_shown(tab) == "No par yet" and tab.is_disabled("Save")
+  tab.click("Cancel")
+  expect your_gigs(tab) == []
+}
+
+test "a rider is added and given choices by the keyboard, up to four and none twice" {
+  tab = open_tab("/")
+  book_from(tab, 1)
+  tab.press_in("Add Junior", "enter")
+  expect tab.is_focused("Junior's choices") and remarks(tab) == ["Junior needs a choice."]
+  for key in ["e", "e", "w", "b", "a", "c"] {
+    tab.type("Junior's choices", key)
+    tab.press("enter")
+  }
+
+  expect lineup(tab)[3] == "Junior: Seat B: E Wheel B A" and remarks(tab) == []
+  tab.type("Junior's start", "Seat C")
+  expect remarks(tab) == ["Cleo and Junior both start in seat C."] and tab.is_disabled("Save")
+}
+
+test "only a bag is offered the floor, and only the laps of people aboard" {
+  tab = open_tab("/")
+  book_from(tab, 10)
+  seats = "ABCDEFGHI".chars.list().map(letter => "Seat {letter}")
+  expect tab.texts(css(".who-cleo select option")) == seats
+  expect tab.texts(css(".who-cat select option")) == seats + ["Floor by A", "Floor by C"]
+  tab.click("Satchel's choices")
+  expect tab.texts(css("[role=listbox] [role=option]")) == ["Cleo", "Otis", "Morty", "Percy"]
+}
+
+test "a cab with nobody in it can be booked and played" {
+  tab = open_tab("/")
+  book_from(tab, 1)
+  for name in ["Cleo", "Otis", "Hazel"] { tab.click("Remove {name}") }
+  expect par_shown(tab) == "Par 6"
+  tab.click("Save")
+  click_through(tab, "E>NNN1")
+  expect tab.texts(css(".score")) == ["6 moves, with a par of 6."]
+}
