@@ -87,19 +87,27 @@ pub fn stop_waiting() {
   if @has_link { router.replace("/") } else { @wanted = none }
 }
 
-// Adds a gig to the book, and opens it.
-pub fn admit(title: Str, playable: Playable) {
+// Puts a gig in the book, in place of the one with the id `replaces`, and opens it.
+pub fn admit(title: Str, playable: Playable, replaces: Text? = none) {
   @wanted = none
   @admissions += 1
   book.refresh()
   id = id_for(playable.puzzle)
-  if book.find(id) is some(double) { return open_double(double, playable) }
+  (same, replaced) = (book.find(id), book.find(replaces else ""))
+  if same is some(double) and id != replaces { return open_double(double, playable) }
 
   // A damaged gig may have left a score or some moves behind.
-  progress.forget(id)
+  if same is none { progress.forget(id) }
   booking = Booking { title, puzzle: playable.puzzle }
-  book.put(Entry { id, number: book.next_number(), booking })
-  session.start(gig_of(title, playable))
+  book.put(Entry { id, number: replaced?.number else book.next_number(), booking })
+
+  // A gig that's saved never gives way to one that a reload would lose.
+  if replaced is some(earlier) and earlier.id != id {
+    if book.is_unsaved(earlier.id) or not book.is_unsaved(id) { discard(earlier.id) }
+  }
+
+  gig = gig_of(title, playable)
+  if same is none { session.start(gig) } else { session.pick(gig) }
 }
 
 fn open_double(entry: Entry, playable: Playable) {

@@ -1,9 +1,10 @@
 // The gig that's in the editor. It's kept for this tab alone, so two tabs can each have one.
 import json { Json }
 import page { Storage }
+import ./book { Entry }
 import ./booking/changes { bass_within, free_start, in_cab, nearest_in }
 import ./booking/flaws { Flaw, booking_flaws, puzzle_flaws }
-import ./booking/link { code_for, read_code }
+import ./booking/link { code_for, id_for, read_code }
 import ./booking/par { Playable }
 import ./booking/puzzle { Booking, Model, Puzzle }
 import ./desk
@@ -20,6 +21,9 @@ pub data Draft { booking: Booking, replaces: Text? = none }
 
 data Stored { code: Text, replaces: Text? = none }
 Stored is Json { is_saved = true }
+
+// Whether it changes more of a booked gig than its title.
+pub fn Draft.starts_afresh(self) -> Bool { @replaces is some(id) and id != id_for(@booking.puzzle) }
 
 pub var current: Draft? = read_draft()
 
@@ -47,6 +51,8 @@ task find_par {
 pub fn begin(gig: Gig) {
   keep(Draft { booking: Booking { title: gig.title, puzzle: Puzzle.of(gig.level) } })
 }
+
+pub fn revise(entry: Entry) { keep(Draft { booking: entry.booking, replaces: entry.id }) }
 
 pub fn set_title(title: Str) {
   var next = @current else return
@@ -97,7 +103,8 @@ pub fn set_rider(changed: Rider) {
 
 pub fn save() {
   playable = @ready else return
-  desk.admit((@current else return).booking.title, playable)
+  Draft { booking, replaces } = copy (@current else return)
+  desk.admit(booking.title, playable, replaces: replaces)
   close()
 }
 

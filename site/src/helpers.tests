@@ -99,6 +99,11 @@ pub fn book_from(tab: BrowserTab, number: Int) {
   tab.click("Book a gig")
 }
 
+pub fn save(tab: BrowserTab) {
+  await_pars()
+  tab.click("Save")
+}
+
 // What the editor says of the par, once it's had time to work it out.
 pub fn par_shown(tab: BrowserTab) -> Text {
   await_pars()

@@ -13,7 +13,9 @@ pub view Editor(shown: Draft) {
 
   <div class="editor">
     <header>
-      <h1 tabindex="-1" autofocus>"Book a gig"</h1>
+      <h1 tabindex="-1" autofocus>
+        if shown.replaces is none { "Book a gig" } else { "Edit a gig" }
+      </h1>
       <Par puzzle={@puzzle}/>
       <button on.click={draft.close()}>"Cancel"</button>
       <button class="primary" disabled={draft.ready is none} on.click={draft.save()}>"Save"</button>
@@ -52,11 +54,11 @@ view Par(puzzle: Puzzle) {
 view Remarks(shown: Draft) {
   live puzzle = shown.booking.puzzle
   live flaws = booking_flaws(shown.booking).map(flaw => flaw_text(@puzzle.model.cab(), flaw))
-  live warnings = list_warnings()
+  live warnings = warnings_for(shown)
 
   <p class="remarks" role="status">
-    for warning in @warnings { <span class="warning">"{warning} "</span> }
     for index, flaw in @flaws key index { <span class="flaw">"{flaw} "</span> }
+    for warning in @warnings { <span class="warning">"{warning} "</span> }
     if @warnings.is_empty() and @flaws.is_empty() {
       <small class="muted">
         "Drag the bass or the {@puzzle.furniture.fixture.label} to place it."
@@ -65,11 +67,15 @@ view Remarks(shown: Draft) {
   </p>
 }
 
-fn list_warnings() -> List<Text> {
+fn warnings_for(shown: Draft) -> List<Text> {
   var warnings = List<Text>()
   if not draft.left_out.is_empty() { warnings.push(no_room_text(draft.left_out)) }
   if draft.is_unsaved {
     warnings.push("Storage is full, so a reload will lose these changes.")
+  }
+
+  if shown.starts_afresh() {
+    warnings.push("Saving this starts the gig afresh, without its best score or its moves.")
   }
 
   warnings

@@ -93,7 +93,7 @@ test "the editor offers each cab's own windows, and says who has no room in a sm
     == ["Far side, by seat A", "Far side, by seat B", "Curb side, by seat H"]
   tab.click("Bubble car")
   expect remarks(tab)
-    == ["This cab has no room for Cleo, Nana and the cake.", "The cat needs a choice."]
+    == ["The cat needs a choice.", "This cab has no room for Cleo, Nana and the cake."]
   expect par_shown(tab) == "No par yet" and tab.count(css(".rider")) == 5
 }
 

@@ -64,6 +64,7 @@ view Booked(entry: Entry, on.close) {
       <button class="ghost small" on.click={copy_link()}>
         <Icon name={icons.link}/>"Copy link"
       </button>
+      <button class="ghost small" on.click={draft.revise(entry)}>"Edit"</button>
       <button class="ghost small" on.click={desk.ask_to_delete(entry)}>"Delete"</button>
     </div>
     if @uncopied is some(link) {

@@ -1,0 +1,134 @@
+import test_tabs { BrowserTab, css, open_tab }
+import ./booking/samples { copy_of, side_door }
+import ./helpers {
+  billing, book_from, choose, click_through, delete, follow, link_to, notices, par_shown, reload,
+  remarks, set_choices, your_gigs,
+}
+
+with test_tabs
+
+const warning = "Saving this starts the gig afresh, without its best score or its moves."
+
+// Side Door has a best of 5, and is on the screen after two moves.
+fn with_side_door() -> BrowserTab {
+  tab = open_tab("/")
+  follow(tab, link_to(side_door()))
+  click_through(tab, "<ENN1")
+  choose(tab, 1, "Play")
+  click_through(tab, "<E")
+  tab
+}
+
+test "a new title keeps a gig's best and moves, and any other change starts it with neither" {
+  tab = with_side_door()
+  choose(tab, 1, "Edit")
+  tab.type("Title", "Stage Door")
+  expect remarks(tab) == []
+  helpers.save(tab)
+  expect billing(tab) == "Stage Door: 2 of 5" and notices(tab) == []
+  expect your_gigs(tab) == ["Stage Door, Best 5 · Par 5, 2 moves in"]
+
+  follow(tab, link_to(side_door()))
+  expect notices(tab) == ["You already have this gig, as “Stage Door”."]
+  expect billing(tab) == "Stage Door: 2 of 5"
+  tab.click("Dismiss")
+
+  choose(tab, 1, "Edit")
+  tab.click("Move the bass down")
+  reload(tab)
+  expect remarks(tab) == [warning] and par_shown(tab) == "Par 6"
+  helpers.save(tab)
+  expect billing(tab) == "Stage Door: 0 of 6" and your_gigs(tab) == ["Stage Door, Par 6"]
+  click_through(tab, "N<ENN1")
+  expect tab.texts(css(".score")) == ["6 moves, with a par of 6."]
+
+  // Changing it back doesn't bring back what it had.
+  choose(tab, 1, "Edit")
+  tab.click("Move the bass up")
+  helpers.save(tab)
+  expect your_gigs(tab) == ["Stage Door, Par 5"]
+}
+
+test "a change that's taken back before saving costs nothing, and nor does one that's canceled" {
+  tab = with_side_door()
+  choose(tab, 1, "Edit")
+  tab.click("Move the bass down")
+  if each(true, false) {
+    tab.click("Cancel")
+  } else {
+    tab.click("Move the bass up")
+    expect remarks(tab) == []
+    helpers.save(tab)
+  }
+
+  expect your_gigs(tab) == ["Side Door, Best 5 · Par 5, 2 moves in"]
+}
+
+test "an edited gig keeps its place in the list, and one edited into a double changes neither" {
+  tab = with_side_door()
+  follow(tab, link_to(copy_of(1)))
+  choose(tab, 1, "Edit")
+  set_choices(tab, :cleo, ["D", "A"])
+  tab.type("Window", "Far side, by seat A")
+  helpers.save(tab)
+  expect notices(tab) == ["You already have this gig, as “Sound Check”."]
+  expect billing(tab) == "Sound Check: 0 of 6"
+  tab.click("Dismiss")
+  expect your_gigs(tab) == ["Side Door, Best 5 · Par 5, 2 moves in", "Sound Check, Par 6"]
+
+  choose(tab, 1, "Edit")
+  tab.click("Move the bass down")
+  helpers.save(tab)
+  expect your_gigs(tab) == ["Side Door, Par 6", "Sound Check, Par 6"]
+}
+
+test "if storage is full, the gig that an edit was to replace isn't lost" {
+  tab = with_side_door()
+  choose(tab, 1, "Edit")
+  tab.click("Move the bass down")
+  tab.set_storage_full(true)
+  helpers.save(tab)
+  expect billing(tab) == "Side Door: 0 of 6"
+  expect tab.texts(css(".unsaved")) == ["Storage is full, so this gig isn't saved."]
+  reload(tab)
+  expect your_gigs(tab) == ["Side Door, Best 5 · Par 5, 2 moves in"]
+}
+
+test "an edit of a gig that another tab has deleted books it again" {
+  (first, second) = (with_side_door(), open_tab("/"))
+  choose(first, 1, "Edit")
+  reload(second)
+  delete(second, 1)
+  helpers.save(first)
+  expect billing(first) == "Side Door: 0 of 5" and your_gigs(second) == ["Side Door, Par 5"]
+}
+
+test "two tabs keep each other's gigs, and a finish of a replaced gig isn't the new one's best" {
+  set_time_limit(120s)
+  (first, second) = (open_tab("/"), open_tab("/"))
+  book_from(first, 1)
+  book_from(second, 12)
+  set_choices(first, :cleo, ["A", "D"])
+  second.click("Remove Cake")
+  first.type("Window", "In the door")
+  first.type("Title", "Side Door")
+  for tab in [first, second] { helpers.save(tab) }
+  for tab in [first, second] {
+    reload(tab)
+    expect your_gigs(tab) == ["Side Door, Par 5", "'Round Midnight, Par 7"]
+  }
+
+  choose(second, 1, "Play")
+  click_through(second, "<ENN")
+  bass = second.attribute(css(".bass"), "style")
+  choose(first, 1, "Edit")
+  first.click("Move the bass down")
+  helpers.save(first)
+  expect billing(second) == "Side Door: 4 of 5" and second.attribute(css(".bass"), "style") == bass
+  click_through(second, "1")
+  expect second.texts(css(".score")) == ["5 moves, with a par of 5."]
+  for tab in [first, second] {
+    reload(tab)
+    expect your_gigs(tab) == ["Side Door, Par 6", "'Round Midnight, Par 7"]
+  }
+}
