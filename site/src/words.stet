@@ -137,7 +137,8 @@ fn stuck_news(level: Level, motion: Motion, trial: Trial) -> Text {
     }
   })
 
-  "{subject(rider.who)} has nowhere to go: {listing(reasons)}. So nobody moves."
+  why = if reasons.is_empty() { "there's no other choice" } else { listing(reasons) }
+  "{subject(rider.who)} has nowhere to go: {why}. So nobody moves."
 }
 
 pub fn flaw_text(cab: Cab, flaw: Flaw) -> Text {

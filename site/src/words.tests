@@ -3,9 +3,11 @@ import ./helpers { moves_of }
 import ./rules/game { Game }
 
 // What's said about the last move of a route.
-fn told(gig: Int, route: Str) -> Text {
-  var game = Game(gigs[gig].level), words = ""
-  for move in moves_of(gigs[gig].level, route) {
+fn told(gig: Int, route: Str) -> Text { told_in(gigs[gig].level, route) }
+
+fn told_in(level: Level, route: Str) -> Text {
+  var game = Game(level), words = ""
+  for move in moves_of(level, route) {
     before = copy game.position
     trial = Trial { before, move, outcome: game.play(move) }
     words = narrate(game.level, trial)
@@ -33,6 +35,13 @@ expect told(8, "NW>NNE").ends_with("The sax case goes on Hazel's lap. Seat C fol
 // Hazel would take D, which sends Otis to H, which is Cleo's.
 expect told(4, "WW>N")
   == "Cleo has nowhere to go: seat F is under the bass and seat D was just taken. So nobody moves."
+
+test "a rider whose only choice is the seat that they're in is given a reason too" {
+  var level = gigs[0].level
+  for edit rider in level.riders { rider.wishes = [gigs[0].level.riders[1].start] }
+  expect told_in(level, "E>N")
+    == "Otis has nowhere to go: there's no other choice. So nobody moves."
+}
 
 test "a hint names the first move of its route, and counts them all" {
   level = gigs[1].level
