@@ -20,8 +20,8 @@
 body, .app { background: var(--night); color: var(--cream) }
 dialog { border-color: var(--line); background: var(--panel); color: var(--cream) }
 
-/* These keep clear of the buttons. */
-.toasts { --toasts-inset: 12px auto auto 50%; translate: -50% 0 }
+/* These keep clear of the buttons, at the top of the page and under the board. */
+.toasts { --toasts-inset: 52px auto auto 50%; translate: -50% 0 }
 .toast, dialog.confirm { overflow-wrap: anywhere }
 
 @media (prefers-reduced-motion: reduce) {
@@ -84,6 +84,7 @@ dialog { border-color: var(--line); background: var(--panel); color: var(--cream
 
 /* A title that a player typed keeps its spaces, and may be one long word. */
 .gig-title { white-space: pre-wrap; overflow-wrap: anywhere }
+.billing h2.long { max-height: 5em; overflow-y: auto; font-size: 0.95rem }
 
 .tip { grid-area: tip; margin: 0; color: var(--dim); font-size: 0.92rem; line-height: 1.4 }
 .unsaved { grid-column: 1 / -1; margin: 0; color: var(--alarm); font-size: 0.8rem }

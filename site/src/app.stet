@@ -89,7 +89,9 @@ view Billing() {
       <p>
         if session.gig_index is some(index) { "Gig {index + 1} of {gigs.size}" } else { "Your gig" }
       </p>
-      <h2 class="gig-title">{session.gig.title}</h2>
+      <h2 class="gig-title" class.long={session.gig.title.char_count() > 24}>
+        {session.gig.title}
+      </h2>
     </hgroup>
     <dl class="meter">
       <div><dt>"Moves"</dt><dd>"{session.game.moves()}"</dd></div>

@@ -1,6 +1,9 @@
 import test_tabs { BoundingBox, BrowserTab, css, open_blank_tab, open_tab }
+import ./booking/puzzle { Booking }
+import ./booking/samples { fullest, side_door }
 import ./helpers {
-  click_through, is_inside, open_gig, shows_whole_caption, window_heights, window_widths,
+  book_from, choose, follow, link_to, open_set_list, shows_every_rider, click_through, is_inside,
+  open_gig, shows_whole_caption, window_heights, window_widths,
 }
 
 with test_tabs
@@ -190,4 +193,51 @@ test "every gig can be played on a phone without scrolling, either way up" {
   }
 
   expect (unplayable.size, unplayable) == (0, [])
+}
+
+// The most riders that there can be, under a title of forty wide letters.
+fn link_to_fullest(letter: Str) -> Text {
+  link_to(Booking { title: letter.repeat(40), puzzle: fullest() })
+}
+
+test "at 1366 by 620 all eleven riders of the fullest gig show, even under a warning" {
+  tab = open_tab("/")
+  tab.resize(1366, 620)
+  tab.set_storage_full(true)
+  follow(tab, link_to_fullest(each("W", "🎷")))
+  expect tab.count(css(".riders ul > li")) == 11 and tab.count(css(".unsaved")) == 1
+  expect shows_every_rider(tab, 1366, 620)
+}
+
+test "the fullest gig can be played, listed and edited on a phone, either way up" {
+  set_time_limit(120s)
+  tab = open_blank_tab()
+  tab.add_touch_screen()
+  follow(tab, link_to_fullest("W"))
+  for (width, height) in [(375, 667), (320, 568), (667, 375)] {
+    tab.resize(width, height)
+    expect (width, is_playable(tab, width, height)) == (width, true)
+    open_set_list(tab)
+    expect not tab.overflows_horizontally(css("html, .set-list, .your-gigs li"))
+    choose(tab, 1, "Edit")
+    tab.tap("Remove Satchel")
+    window = BoundingBox { x: 0.0, y: 0.0, width: F64(width), height: F64(height) }
+    fixed = tab.bounding_boxes(css(".editor > header > *, .paint, #play-area, .remarks span"))
+    expect (width, fixed.all(box => is_inside(box, window))) == (width, true)
+    expect not tab.overflows_horizontally(css("html, .editor > header, .fields, .entry"))
+    tab.tap("Cancel")
+  }
+}
+
+test "no run of clicks and keys breaks the editor, or the list of booked gigs" {
+  set_time_limit(120s)
+  tab = open_tab("/")
+  follow(tab, link_to(side_door()))
+  match each("book", "edit", "list") {
+    "book" => book_from(tab, 12)
+    "edit" => choose(tab, 1, "Edit")
+    else => open_set_list(tab)
+  }
+
+  tab.run_random_steps(60)
 }

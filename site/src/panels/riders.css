@@ -1,7 +1,7 @@
 .riders { grid-area: riders; display: flex; flex-direction: column; min-height: 0 }
 h3 { margin: 0 0 4px; color: var(--dim); font-size: 0.7rem; letter-spacing: 0.1em; text-transform: uppercase }
 ul, ol { margin: 0; padding: 0; list-style: none }
-ul { position: relative; display: grid; grid-auto-rows: minmax(22px, 52px); gap: 3px; min-height: 0; overflow-y: auto }
+ul { position: relative; display: grid; grid-auto-rows: minmax(20px, 52px); gap: 3px; min-height: 0; overflow-y: auto }
 
 /* A row gives way in a short window, and its pictures shrink with it. */
 ul > li {

@@ -22,7 +22,7 @@ pub view StartingCrowd(cab: Cab, riders: [Rider]) {
       at = locate(rider.start, riders, riders.map(it => it.start))
       <g class="rider who-{rider.who.name}" transform="translate({at.x} {at.y})">
         <g class="bounce"><Figure who={rider.who}/></g>
-        <WishTag cab={cab} wishes={rider.wishes}/>
+        if not rider.wishes.is_empty() { <WishTag cab={cab} wishes={rider.wishes}/> }
       </g>
     }
   </Occupied>
