@@ -75,16 +75,18 @@ task open_wanted {
 
   booking = @wanted else return
   if await pars.work_out(booking.puzzle) is :playable(playable) {
+    @wanted = none
     session.pick(gig_of(booking.title, playable))
   } else {
     toasts.show("“{booking.title}” can't be finished.", kind: :error, duration: 0s)
+    stop_waiting()
   }
-
-  @wanted = none
 }
 
 pub fn stop_waiting() {
-  if @has_link { router.replace("/") } else { @wanted = none }
+  if @has_link { return router.replace("/") }
+  @wanted = none
+  progress.note_on_screen(session.gig, session.game)
 }
 
 // Puts a gig in the book, in place of the one with the id `replaces`, and opens it.

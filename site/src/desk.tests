@@ -129,3 +129,13 @@ test "if storage is full a link's gig still plays, and the page says that it isn
   reload(tab)
   expect billing(tab) == "Side Door: 3 of 5"
 }
+
+test "after the wait for a kept gig is called off, a reload opens the gig that showed instead" {
+  tab = open_tab("/")
+  follow(tab, link_to(side_door()))
+  tab.reload()
+  tab.click("Cancel")
+  expect standing(tab) == "Gig 1 of 12: 0"
+  reload(tab)
+  expect standing(tab) == "Gig 1 of 12: 0"
+}
