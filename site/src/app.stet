@@ -22,6 +22,9 @@ import ./sound
 // Only a move records a score, so leaving, reloading, restarting and undoing can't earn one.
 claim never uses Scores.record except [session.play]
 
+// Only taking in a booked gig, or deleting one, removes a score.
+claim never uses Scores.forget except [desk.admit, desk.ask_to_delete]
+
 live shows_board = draft.current is none and desk.awaited is none
 
 view Page() {
