@@ -1,6 +1,6 @@
 # Double Bass, Small Taxi
 
-A jazz quartet is late, and the bass is still on the sidewalk. Slide and pivot it into a full cab, and shut every door in as few moves as you can. Everyone it nudges scoots over, and usually displaces somebody else. There are twelve gigs, each with a par, and your best scores and unfinished gigs are kept in the browser.
+A jazz quartet is late, and the bass is still on the sidewalk. Slide and pivot it into a full cab, and shut every door in as few moves as you can. Everyone it nudges scoots over, and usually displaces somebody else. There are twelve gigs, each with a par, and your best scores and unfinished gigs are kept in the browser. You can also book gigs of your own, and send them to friends by a link.
 
 It's a web page of HTML and SVG, written in Stet. Stet's pages are experimental, and this one has been tried only in Chromium.
 
@@ -121,16 +121,28 @@ Keeping a gig:
 - Any text at all is read either as a fresh game, or as a game of just those moves, each of which a player could make and none of which finishes the gig.
 - A score is recorded only in playing a move, and only for a game that's won. So leaving, reloading, restarting and undoing record none.
 
+Booked gigs:
+
+- A draft has no flaw exactly when it keeps to the rules above for its title, window, sidewalk and riders. It then starts legally, with the bass in nothing solid, and nobody under it, at the wheel or on someone else.
+- A puzzle that's given a par keeps to those rules, and can be finished in that many moves and in no fewer. One that's said to have no finish has none of any length. A gig that's made from such a puzzle has its level, its par and its id.
+- Reading a gig's code, which is what a link and storage hold, gives exactly that gig, with its title, and the riders and their choices in the same order.
+- Two puzzles have the same id only if they're the same puzzle. A booked gig's best and moves are kept under that id.
+- A score is removed only in taking in a booked gig or deleting one, and removing one changes no other.
+- Removing a rider leaves neither them nor their lap in the draft.
+
 ## Where the proofs stop
 
-- Apart from the rule on when a score is recorded, they end at site/src/rules. No claim says what the page draws, which move a key or a drag asks for, or that the hint on the screen is for the current game.
+- Apart from the rules on when a score is recorded or removed, and on making a gig of a puzzle, they end at site/src/rules and site/src/booking. No claim says what the page draws, which move a key or a drag asks for, or that the hint on the screen is for the current game.
 - When a gig's moves are saved and under which key, which gig a reload opens, the offer to undo a Restart and what two tabs do are only tested. So is that a finish does get its score, under the right gig.
 - The claims share a few small definitions with the code, so a slip in one would change both: which line lies between two squares, which end of the bass is its neck, where a door's opening and its leaf are, which squares are in the cabin and the car, a level's first position, which letter a move is saved as, and `position_after`, by which the search calls `attempt`. These are only tested.
 - The meter and the result read the game through `Game.moves` and `Game.is_won`, which are only tested. So is what the list strikes out when there's no preview, apart from its never striking a choice that a move could give, and which previews count as a plan.
-- That people want only seats, and bags only the laps of people in the cab, is tested for each gig.
+- That people want only seats, and bags only the laps of people in the cab, is tested for each of the twelve.
 - A level's starting position is checked at run time, each time that it's opened.
 - That a search for a hint ever ends is only tested, and so is which obstacle a canceled move is blamed on.
-- The pars are written by hand, so they're tested and not proved.
+- The twelve's pars are written by hand, so they're tested and not proved.
+- It's only tested that the page opens a booked gig by way of its par, saves and removes things under the right id, and shows the par of the draft that's on the screen. So are doubles, Edit, Delete, and all that a change of cab or a removal keeps.
+- It's only tested that every gig has a code, that its link is within 500 characters (the longest has 444), and that one that's cut short or altered is refused. A checksum catches an accident, and not a forgery, but a forged gig is held to the same rules.
+- The rules for a booked gig share the cabs' plans and the size of the play area with the code.
 
 ## What's only tested
 
@@ -139,8 +151,11 @@ Keeping a gig:
 - What a slide or a pivot sweeps is compared with a stick that's moved in small steps.
 - The displayed order of preference is read back in Chromium, by where things land on the screen. That covers each rider's tag and chips at the start of every gig, the letters on every cab's seats, and examples of the numbered choices and the struck ones. A tag's lap is read by its name, and a face by its class and not by its pixels. The style sheet is checked for a color of each rider's own.
 - Two tabs that play, undo, restart, change gigs and reload are compared, step by step, with a plain model of the rules for keeping a gig, in progress.tests.
-- The longest caption of each kind, which for moves is found by trying every one in every gig, shows whole at sixty sizes of window. Every gig's cab shows whole at six, and its buttons are in view on six phone screens, with touch and without. A wider font may make the caption's box grow.
+- Two tabs that open links, edit, delete, play and reload are compared in the same way, in book.tests. The pars of random booked gigs are compared with the plain model's. The editor is tried by mouse, keys and touch, and the fullest gig, with the longest title, at 1366 by 620 and on three phone screens.
+- The longest caption of each kind, which for moves is found by trying every one in each of the twelve, shows whole at sixty sizes of window. Every gig's cab shows whole at six, and its buttons are in view on six phone screens, with touch and without. A wider font, or a booked gig's longer chain, may make the caption's box grow.
 - All else that the page shows and hears. Page tests read back the list, the meter, the captions, the arrows and where things are drawn. They cover the buttons, the keys, swings of more than a full turn, drags that are interrupted, hints that are overtaken, damaged and full storage, windows from 320 to 1920 pixels wide and random steps. They check that no sliding door opens over the window or a doorway.
+
+A par is worked out in a worker, so the page goes on meanwhile. By hand, the hardest draft that a search turned up, with 121,000 positions, took under three seconds, and so did the pars of 300 booked gigs. If the worker can't be loaded, the page does the search itself, and waits for it. If the browser won't copy a link, the page shows it to be copied by hand. Neither of those has a test.
 
 The choice of notes has a test, but nobody has listened to the sound. The animations have been seen only as stills.
 
@@ -152,14 +167,18 @@ The choice of notes has a test, but nobody has listened to the sound. The animat
 | rules/proofs/ | What the solver knows as it searches, and the lemmas behind its claims |
 | gigs.stet, fleet.stet | The levels and their cabs. After changing one, `stet test` gives its true par |
 | session.stet, progress.stet | The game on the screen, and the saved scores and moves. rules/shorthand.stet writes and reads the moves |
+| booking/ | A booked gig, its rules, its par and its code, with no vars or views. Start at puzzle.stet and flaws.stet |
+| book.stet, pars.stet, desk.stet | The saved booked gigs, their pars, and opening, sharing, replacing and deleting one |
+| draft.stet, editor/ | The draft, and the screen that edits it |
 | scene/ | The SVG drawing, and dragging |
 | panels/ | The buttons, the list of riders, the caption and the dialogs |
 | words.stet, tune.stet | What's said and what's played for each move |
 
-The page uses Stet's look, icons, dialog and shortcuts. It leaves out these parts.
+The page uses Stet's look, icons, dialog, shortcuts, toasts, the combobox's MultiSelect and extra/sortable. It leaves out these parts.
 
 - extra/undo, because the history is inside `Game`, where the claims cover it, and a hint searches back through it.
-- extra/data_table, because the riders are a short list whose order is a rule, and mustn't be sorted.
+- extra/data_table, because the riders are a short list whose order is a rule, and mustn't be sorted, and Your gigs are tickets like the twelve.
 - extra/gestures, because it pans and zooms, and the bass moves by squares and quarter turns.
-- `storage.slot` for the moves, because each gig needs its own key and a slot's is fixed, and `storage.records`, because it loads after the board is first drawn. The scores are in a slot.
-- Toasts and tooltips, because they'd cover the board. The caption under it does their job.
+- `storage.slot` for the moves and the booked gigs, because each gig needs its own key and a slot's is fixed, and `storage.records`, because it loads after the board is first drawn. The scores are in a slot.
+- Tooltips, and toasts for moves, because they'd cover the board. The caption under it does their job. Toasts tell only of links and doubles.
+- extra/sortable's dragging for the editor's picture, because a finger has to rest before it lifts a thing, and the bass follows one at once, as it does in play.
