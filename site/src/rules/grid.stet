@@ -40,8 +40,6 @@ pub fn Area.cells(self) -> List<Cell> {
 
   var cells = List<Cell>()
   for y in @from.y..=@to.y {
-    invariant every cell: Cell { cells.has(cell) == (@has(cell) and cell.y < y) }
-
     for x in @from.x..=@to.x {
       invariant every cell: Cell {
         cells.has(cell) == (@has(cell) and (cell.y < y or (cell.y == y and cell.x < x)))
