@@ -155,7 +155,7 @@ Booked gigs:
 - The longest caption of each kind, which for moves is found by trying every one in each of the twelve, shows whole at sixty sizes of window. Every gig's cab shows whole at six, and its buttons are in view on six phone screens, with touch and without. A wider font, or a booked gig's longer chain, may make the caption's box grow.
 - All else that the page shows and hears. Page tests read back the list, the meter, the captions, the arrows and where things are drawn. They cover the buttons, the keys, swings of more than a full turn, drags that are interrupted, hints that are overtaken, damaged and full storage, windows from 320 to 1920 pixels wide and random steps. They check that no sliding door opens over the window or a doorway.
 
-A par is worked out in a worker, so the page goes on meanwhile. By hand, the hardest draft that a search turned up, with 121,000 positions, took under three seconds, and so did the pars of 300 booked gigs. If the worker can't be loaded, the page does the search itself, and waits for it. If the browser won't copy a link, the page shows it to be copied by hand. Neither of those has a test.
+A par is worked out in a worker, so the page goes on meanwhile. By hand, the hardest draft that a search turned up, with 121,000 positions, took under three seconds, and so did the pars of 300 booked gigs. If the worker can't be loaded, the page does the search itself, and waits for it. If the browser won't copy a link, the page shows it to be copied by hand. Those two were tried by hand, and have no test.
 
 The choice of notes has a test, but nobody has listened to the sound. The animations have been seen only as stills.
 
