@@ -68,6 +68,14 @@ In the editor:
 - A draft belongs to its tab, and outlasts a reload. A link that's opened in that tab adds its gig and opens it behind the draft.
 - In another cab, riders and choices keep their letters, and the bass and the furniture their distance from the curb. A choice that the cab lacks is dropped. A rider whose place it lacks takes a free one, or else gets out, and the page says who did. Removing a person drops their lap from each bag's choices.
 
+Moving a rider, in the editor:
+
+- A rider is dragged in the picture, by a mouse or a finger, or is given a start in their row. If someone is there already, the two trade places. Nobody is lost or doubled, and nobody's choices or place in the list change.
+- A dragged rider follows the pointer, and the square where they'd land is marked. The draft changes only at the drop, which is a change like any other. The picture, the rows and the par then describe the same draft.
+- A drop on their own square or outside the cabin changes nothing. Nor does a drag that's ended by Escape or interrupted, as it is by another change to the puzzle.
+- The rule on starts outranks a move, so nobody goes to the driver's seat, and no person to the floor, even in trade for a bag that's there. Such a square isn't marked, a drop on it says why nobody moved, and a row doesn't offer it.
+- After a trade, the line under the picture says so, with the one who was moved first, beside any flaws and warnings. That lasts until the next change or a reload.
+
 In the set list:
 
 - "Your gigs" come below the twelve, oldest first. They're played and kept as the twelve are, but their stars don't count toward the 36, and finishing one offers the set list.
