@@ -160,7 +160,7 @@ spec fn is_seat(cab: Cab, cell: Cell) -> Bool {
   any seat in cab.seats { seat.cell == cell }
 }
 
-spec fn has_legal_start(cab: Cab, rider: Rider) -> Bool {
+pub spec fn has_legal_start(cab: Cab, rider: Rider) -> Bool {
   rider.start is :spot(cell)
     and cab.cabin.has(cell)
     and cell != cab.driver
