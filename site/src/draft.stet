@@ -7,11 +7,12 @@ import ./booking/flaws { Flaw, booking_flaws, puzzle_flaws }
 import ./booking/link { code_for, id_for, read_code }
 import ./booking/par { Playable }
 import ./booking/puzzle { Booking, Model, Puzzle }
+import ./booking/reseat { reseat }
 import ./desk
 import ./gigs { Gig }
 import ./pars
 import ./rules/bass { Bass }
-import ./rules/cast { Rider, Who }
+import ./rules/cast { Place, Rider, Who }
 import ./rules/grid { Cell }
 
 const draft_key = "draft"
@@ -31,6 +32,9 @@ pub var is_unsaved = false
 
 // Whoever the latest change left out, because the new cab had no room for them.
 pub var left_out = List<Who>()
+
+// The two who traded places in the latest change, with the one who was moved first.
+pub var traded: (Who, Who)? = none
 
 // The draft's puzzle and its par, if it can be saved.
 pub live ready: Playable? = if @current?.booking is some(booking)
@@ -101,6 +105,13 @@ pub fn set_rider(changed: Rider) {
   set_puzzle(puzzle)
 }
 
+pub fn move_rider(who: Who, to: Place) {
+  before = copy (@current else return).booking.puzzle
+  :moved(after, partner) = reseat(before, before.position_of(who), to) else return
+  set_puzzle(after)
+  @traded = partner.map(at => (who, before.riders[at].who))
+}
+
 pub fn save() {
   playable = @ready else return
   Draft { booking, replaces } = copy (@current else return)
@@ -111,6 +122,7 @@ pub fn save() {
 pub fn close() { keep(none) }
 
 fn keep(next: Draft?) {
+  if next != @current { @traded = none }
   @current = next
   @left_out = []
   text = next.map(it => json.encode(Stored { code: code_for(it.booking), replaces: it.replaces }))

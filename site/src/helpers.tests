@@ -132,6 +132,11 @@ pub fn lineup(tab: BrowserTab) -> List<Text> {
   })
 }
 
+// Just the rows' starts, as in "C A E".
+pub fn starts(tab: BrowserTab) -> Text {
+  lineup(tab).map(row => row.split(':').list()[1].trim().replace("Seat ", "")).join(" ")
+}
+
 pub fn remarks(tab: BrowserTab) -> List<Text> { tab.texts(css(".remarks span")) }
 
 // Deletes a booked gig, and closes the set list.

@@ -168,6 +168,10 @@ pub fn no_room_text(left_out: [Who]) -> Text {
   "This cab has no room for {listing(left_out.map(mention))}."
 }
 
+pub fn trade_text(mover: Who, partner: Who) -> Text {
+  "{subject(mover)} and {mention(partner)} traded places."
+}
+
 pub fn window_name(model: Model, window: Window) -> Text {
   if model.door_with(window) is some(door) { return "In the {door.name}" }
   side = if window.side is :north { "Far side" } else { "Curb side" }

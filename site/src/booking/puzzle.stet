@@ -64,6 +64,11 @@ pub fn Model.starts(self, who: Who) -> List<Place> {
   (if who.is_bag { seats + floor } else { seats }).map(cell => Place.spot(cell))
 }
 
+// Where someone who rides comes in the list.
+pub fn Puzzle.position_of(self, who: Who) -> Int {
+  @riders.find_where(rider => rider.who == who) else panic("{who.label} doesn't ride")
+}
+
 // What a rider may have among their choices.
 pub fn Puzzle.choices(self, who: Who) -> List<Place> {
   if who.is_bag {

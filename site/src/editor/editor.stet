@@ -3,7 +3,7 @@ import ../booking/flaws { booking_flaws, puzzle_flaws }
 import ../booking/puzzle { Booking, Model, Puzzle }
 import ../draft { Draft }
 import ../pars
-import ../words { flaw_text, no_room_text, window_name }
+import ../words { flaw_text, no_room_text, trade_text, window_name }
 import ./lineup { Lineup }
 import ./picture { Picture }
 import ./sidewalk { Sidewalk }
@@ -50,16 +50,17 @@ view Par(puzzle: Puzzle) {
   </p>
 }
 
-// What's wrong with the draft, and what the player should know before saving it.
+// Who just traded places, what's wrong with the draft, and what to know before saving it.
 view Remarks(shown: Draft) {
   live puzzle = shown.booking.puzzle
   live flaws = booking_flaws(shown.booking).map(flaw => flaw_text(@puzzle.model.cab(), flaw))
   live warnings = warnings_for(shown)
 
   <p class="remarks" role="status">
+    if draft.traded is some((mover, partner)) { <span>"{trade_text(mover, partner)} "</span> }
     for index, flaw in @flaws key index { <span class="flaw">"{flaw} "</span> }
     for warning in @warnings { <span class="warning">"{warning} "</span> }
-    if @warnings.is_empty() and @flaws.is_empty() {
+    if draft.traded is none and @warnings.is_empty() and @flaws.is_empty() {
       <small class="muted">
         "Drag the bass or the {@puzzle.furniture.fixture.label} to place it."
       </small>

@@ -4,6 +4,7 @@ import extra/sortable { Sortable }
 import widgets/combobox { MultiSelect, Option }
 import ../booking/changes { free_start, without }
 import ../booking/puzzle { Puzzle, most_choices }
+import ../booking/reseat { reseat }
 import ../draft
 import ../rules/cast { Place, Rider, Who }
 import ../scene/figures { Portrait }
@@ -49,21 +50,10 @@ pub view Lineup(puzzle: Puzzle) {
 }
 
 view Row(puzzle: Puzzle, rider: Rider) {
-  live starts = puzzle.model.starts(rider.who)
-  live chosen = @starts.find(rider.start) else panic("a start that isn't offered")
-
   <div class="entry who-{rider.who.name}">
     <Portrait who={rider.who}/>
     <b>{rider.who.label}</b>
-    <select
-      aria-label="{rider.who.label}'s start"
-      value={@chosen}
-      on.change={draft.set_rider(Rider { ..rider, start: @starts[value] })}
-    >
-      for index, place in @starts key index {
-        <option value="{index}">{start_name(puzzle.model.cab(), place)}</option>
-      }
-    </select>
+    <Start puzzle={puzzle} rider={rider}/>
     <div class="choices"><Choices puzzle={puzzle} rider={rider}/></div>
     <button
       class="ghost icon"
@@ -73,6 +63,22 @@ view Row(puzzle: Puzzle, rider: Rider) {
       <Icon name={icons.trash_2}/>
     </button>
   </div>
+}
+
+view Start(puzzle: Puzzle, rider: Rider) {
+  live starts = puzzle.model.starts(rider.who)
+  live chosen = @starts.find(rider.start) else panic("a start that isn't offered")
+
+  <select
+    aria-label="{rider.who.label}'s start"
+    value={@chosen}
+    on.change={draft.move_rider(rider.who, @starts[value])}
+  >
+    for index, place in @starts key index {
+      is_refused = reseat(puzzle, puzzle.position_of(rider.who), place) is :refused(_, _)
+      <option value="{index}" disabled={is_refused}>{start_name(puzzle.model.cab(), place)}</option>
+    }
+  </select>
 }
 
 view Choices(puzzle: Puzzle, rider: Rider) {

@@ -1,7 +1,9 @@
 import test_tabs { BrowserTab, becomes_true, css, open_blank_tab, open_tab, role }
+import ../booking/link { code_for }
+import ../booking/samples { copy_of, spot }
 import ../helpers {
   await_pars, billing, book_from, click_through, follow, lineup, open_gig, open_set_list, par_shown,
-  place_of, reload, remarks, set_choices, your_gigs, choose,
+  place_of, reload, remarks, set_choices, your_gigs, choose, starts,
 }
 
 with test_tabs
@@ -112,7 +114,7 @@ test "a rider is added and given choices by the keyboard, up to four and none tw
 
   expect lineup(tab)[3] == "Junior: Seat B: E Wheel B A" and remarks(tab) == []
   tab.type("Junior's start", "Seat C")
-  expect remarks(tab) == ["Cleo and Junior both start in seat C."] and tab.is_disabled("Save")
+  expect remarks(tab) == ["Junior and Cleo traded places."] and starts(tab) == "B A E C"
 }
 
 test "only a bag is offered the floor, and only the laps of people aboard" {
@@ -133,4 +135,40 @@ test "a cab with nobody in it can be booked and played" {
   tab.click("Save")
   click_through(tab, "E>NNN1")
   expect tab.texts(css(".score")) == ["6 moves, with a par of 6."]
+}
+
+test "choosing a start that's taken trades places, and the page says so until the next change" {
+  tab = open_tab("/")
+  book_from(tab, 11)
+  tab.type("Cleo's start", "Seat A")
+  expect starts(tab) == "A F C E G D B H" and par_shown(tab) == "Par 18"
+  expect tab.texts(css(".remarks")) == ["Cleo and Otis traded places."]
+
+  // The lamp is at the sidewalk's edge, so this changes nothing.
+  tab.click("Move the street lamp down")
+  expect remarks(tab) == ["Cleo and Otis traded places."]
+  tab.type("Title", "")
+  expect remarks(tab) == ["The gig needs a title."]
+  tab.type("Cat's start", "Seat B")
+  expect remarks(tab) == ["The cat and the sax case traded places.", "The gig needs a title."]
+}
+
+test "a bag on the floor is offered another bag's seat, but not a person's" {
+  tab = open_tab("/")
+  book_from(tab, 12)
+  offered = css(".who-cake option:not([disabled])")
+  expect tab.texts(offered) == ["Seat A", "Seat C", "Seat F", "Floor by A", "Floor by C"]
+  tab.type("Cake's start", "Seat A")
+  expect lineup(tab)[9] == "Cat: Floor by C: Cleo Junior" and tab.texts(offered).size == 11
+}
+
+test "a draft that an earlier version left with two in a seat still opens, and can be mended" {
+  tab = open_tab("/")
+  var shared = copy_of(1)
+  shared.puzzle.riders[0].start = spot(0, 0)
+  tab.store(:session, "draft", "\{\"code\":\"{code_for(shared)}\"}")
+  reload(tab)
+  expect remarks(tab) == ["Cleo and Otis both start in seat A."] and tab.is_disabled("Save")
+  tab.type("Cleo's start", "Seat C")
+  expect starts(tab) == "C A E" and remarks(tab) == [] and par_shown(tab) == "Par 6"
 }
