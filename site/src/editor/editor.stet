@@ -62,7 +62,7 @@ view Remarks(shown: Draft) {
     for warning in @warnings { <span class="warning">"{warning} "</span> }
     if draft.traded is none and @warnings.is_empty() and @flaws.is_empty() {
       <small class="muted">
-        "Drag the bass or the {@puzzle.furniture.fixture.label} to place it."
+        "Drag the riders, the bass or the {@puzzle.furniture.fixture.label} to place them."
       </small>
     }
   </p>

@@ -2,6 +2,7 @@
 import ../booking/puzzle { Puzzle }
 import ../draft
 import ../rules/bass { Bass }
+import ../rules/cast { Who }
 import ../rules/grid { Area, Cell }
 import ../rules/street { Street }
 import ../scene/board { Backdrop }
@@ -11,8 +12,10 @@ import ../scene/doors { DoorLeaf }
 import ../scene/geometry { Point, bearing, center, square }
 import ../scene/instrument { Body, Neck }
 import ../scene/taxi { Taxi }
+import ./seating { Seating }
 
 pub view Picture(puzzle: Puzzle) {
+  var lifted: Who? = none
   live street = puzzle.street()
   live bass = center(puzzle.bass.middle)
   live furniture = center(puzzle.furniture.cell)
@@ -23,7 +26,7 @@ pub view Picture(puzzle: Puzzle) {
       for door in @street.cab.doors {
         <DoorLeaf door={door} street={@street} is_open={true}/>
       }
-      <StartingCrowd cab={@street.cab} riders={puzzle.riders}/>
+      <StartingCrowd cab={@street.cab} riders={puzzle.riders.filter(rider => rider.who != @lifted)}/>
     </g>
     <g
       class="bass"
@@ -45,6 +48,7 @@ pub view Picture(puzzle: Puzzle) {
         on.move={draft.place_furniture(value)}
       />
     </g>
+    <Seating puzzle={puzzle} lifted={edit @lifted}/>
   </Backdrop>
 }
 

@@ -107,11 +107,13 @@ fn leaning(tug: Pull?) -> (Point, F64) {
 
 // Where the pointer is, in the drawing of this street.
 pub fn pointer_at(event: PointerEvent, street: Street) -> Point? {
+  in_drawing(event.client_x, event.client_y, street)
+}
+
+// The same for any point of the window.
+pub fn in_drawing(x: F64, y: F64, street: Street) -> Point? {
   box = try page.rect("#play-area")
   area = frame(street.area)
   scale = area.width / box.width
-  Point {
-    x: area.x + (event.client_x - box.x) * scale,
-    y: area.y + (event.client_y - box.y) * scale,
-  }
+  Point { x: area.x + (x - box.x) * scale, y: area.y + (y - box.y) * scale }
 }

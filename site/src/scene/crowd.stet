@@ -5,7 +5,7 @@ import ../rules/grid { Cell }
 import ../session
 import ../tune { hop_ms }
 import ./figures { Driver, Figure, SeatMark }
-import ./geometry { center, locate }
+import ./geometry { Point, center, locate }
 
 pub view Crowd() {
   live level = session.game.level
@@ -20,12 +20,16 @@ pub view StartingCrowd(cab: Cab, riders: [Rider]) {
   <Occupied cab={cab} folded={[]}>
     for rider in riders {
       at = locate(rider.start, riders, riders.map(it => it.start))
-      <g class="rider who-{rider.who.name}" transform="translate({at.x} {at.y})">
-        <g class="bounce"><Figure who={rider.who}/></g>
-        if not rider.wishes.is_empty() { <WishTag cab={cab} wishes={rider.wishes}/> }
-      </g>
+      <StartingRider cab={cab} rider={rider} at={at}/>
     }
   </Occupied>
+}
+
+pub view StartingRider(cab: Cab, rider: Rider, at: Point) {
+  <g class="rider who-{rider.who.name}" transform="translate({at.x} {at.y})">
+    <g class="bounce"><Figure who={rider.who}/></g>
+    if not rider.wishes.is_empty() { <WishTag cab={cab} wishes={rider.wishes}/> }
+  </g>
 }
 
 // The driver, then the riders, and the seats' letters over them.

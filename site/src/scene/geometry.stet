@@ -15,6 +15,12 @@ pub data Frame { x: F64, y: F64, width: F64, height: F64 }
 
 pub fn center(cell: Cell) -> Point { Point { x: F64(cell.x) * square, y: F64(cell.y) * square } }
 
+// The square of an area that a point is on.
+pub fn cell_at(point: Point, area: Area) -> Cell? {
+  cell = Cell { x: try (point.x / square).round().to_int(), y: try (point.y / square).round().to_int() }
+  if area.has(cell) { cell } else { none }
+}
+
 pub fn midpoint(edge: Edge) -> Point {
   (a, b) = (center(edge.first), center(edge.second))
   Point { x: (a.x + b.x) / 2.0, y: (a.y + b.y) / 2.0 }

@@ -1,0 +1,180 @@
+import test_tabs { BrowserTab, css, open_blank_tab, open_tab }
+import ../helpers {
+  book_from, choose, click_through, lineup, par_shown, place_of, reload, remarks, save, standing,
+  starts, your_gigs,
+}
+
+with test_tabs
+
+const board = css(".board")
+
+// A square is 100 wide, and seat A's is at the origin.
+fn hold(tab: BrowserTab, from: (Int, Int), over: (Int, Int)) {
+  tab.point_at(board, F64(from.0), F64(from.1))
+  tab.pointer_down()
+  tab.point_at(board, F64(over.0), F64(over.1))
+}
+
+fn drag(tab: BrowserTab, from: (Int, Int), to: (Int, Int)) {
+  hold(tab, from, to)
+  tab.pointer_up()
+}
+
+// Where a part of the picture is drawn, to the nearest tenth of a square.
+fn drawn_at(tab: BrowserTab, selector: Str) -> (Int, Int)? {
+  if tab.count(css(selector)) == 0 { return none }
+  transform = tab.attribute(css(selector), "transform") else panic("{selector} isn't placed")
+  numbers = transform.replace("translate(", "").replace(")", "").words().list().map(word => {
+    ((word.to_float() else panic("{word} isn't a number")) / 10.0).round().to_int_clamped(-99, 99)
+      * 10
+  })
+
+  (numbers[0], numbers[1])
+}
+
+fn rider_at(tab: BrowserTab, who: Who) -> (Int, Int)? { drawn_at(tab, ".rider.who-{who.name}") }
+
+fn marked(tab: BrowserTab) -> (Int, Int)? { drawn_at(tab, ".landing") }
+
+test "dropping Cleo on Hazel trades their places, and a reload keeps that" {
+  tab = open_tab("/")
+  book_from(tab, 11)
+  expect par_shown(tab) == "Par 20"
+  expect tab.texts(css(".remarks"))
+    == ["Drag the riders, the bass or the street lamp to place them."]
+  drag(tab, (0, 200), (0, 100))
+  expect starts(tab) == "C A F E G D B H" and par_shown(tab) == "Par 16"
+  expect tab.texts(css(".remarks")) == ["Cleo and Hazel traded places."]
+  expect rider_at(tab, :cleo) == (0, 100) and rider_at(tab, :hazel) == (0, 200)
+  rows = lineup(tab)
+  expect rows[0] == "Cleo: Seat C: D F A"
+  reload(tab)
+  expect lineup(tab) == rows and par_shown(tab) == "Par 16"
+}
+
+test "only the drop changes the draft, and an edited gig warns until the trade is taken back" {
+  set_time_limit(120s)
+  tab = open_tab("/")
+  book_from(tab, 11)
+  hold(tab, (0, 200), (100, 200))
+  expect marked(tab) == (100, 200) and rider_at(tab, :nana) == (100, 200)
+  tab.point_at(board, 170.0, 220.0)
+  expect marked(tab) == (200, 200) and rider_at(tab, :cleo) == (170, 220)
+  expect starts(tab) == "F A C E G D B H" and par_shown(tab) == "Par 20"
+  tab.pointer_up()
+  expect starts(tab) == "H A C E G D B F" and par_shown(tab) == "Par 8"
+  expect marked(tab) is none and rider_at(tab, :cleo) == (200, 200)
+  save(tab)
+  click_through(tab, "NWWW<NN1")
+  expect tab.count(css(".result .earned")) == 3
+
+  choose(tab, 1, "Edit")
+  drag(tab, (0, 200), (200, 200))
+  expect par_shown(tab) == "Par 20"
+  expect remarks(tab) == [
+    "The cake and Cleo traded places.",
+    "Saving this starts the gig afresh, without its best score or its moves.",
+  ]
+  drag(tab, (200, 200), (0, 200))
+  expect par_shown(tab) == "Par 8" and remarks(tab) == ["The cake and Cleo traded places."]
+  save(tab)
+  expect your_gigs(tab) is [gig] and gig.ends_with(", Best 8 · Par 8")
+}
+
+test "the sidewalk, her own seat and Escape leave Hazel be, and an empty seat is no trade" {
+  tab = open_tab("/")
+  book_from(tab, 1)
+  for (over, escapes) in [((200, 300), false), ((220, 120), false), ((100, 100), true)] {
+    hold(tab, (200, 100), over)
+    expect rider_at(tab, :hazel) == over
+    if escapes {
+      tab.press("escape")
+      tab.point_at(board, 110.0, 110.0)
+      expect marked(tab) is none and rider_at(tab, :hazel) == (200, 100)
+    }
+
+    tab.pointer_up()
+    expect starts(tab) == "C A E" and rider_at(tab, :hazel) == (200, 100)
+    expect par_shown(tab) == "Par 6" and remarks(tab) == []
+  }
+
+  drag(tab, (200, 100), (100, 100))
+  expect starts(tab) == "C A D" and remarks(tab) == []
+  expect par_shown(tab) == "Can't be finished" and tab.is_disabled("Save")
+}
+
+test "a finger drags the cake to the floor by A, and doesn't scroll the page" {
+  set_time_limit(120s)
+  tab = open_blank_tab()
+  tab.add_touch_screen()
+  tab.resize(390, 760)
+  tab.visit("/")
+  book_from(tab, 12)
+  landmarks = css(".editor, .board, .lineup")
+  before = tab.bounding_boxes(landmarks)
+  tab.finger_down(board, 100.0, 100.0)
+  tab.finger_move(board, 100.0, 0.0)
+  expect marked(tab) == (100, 0)
+  tab.finger_up()
+  expect tab.bounding_boxes(landmarks) == before
+  expect lineup(tab)[7] == "Cake: Floor by A: Otis" and par_shown(tab) == "Par 16"
+  save(tab)
+  click_through(tab, "NNE><W<NESSENN12")
+  expect tab.texts(css(".score")) == ["16 moves, with a par of 16."]
+}
+
+test "a drag that's interrupted changes nothing, and the next one works" {
+  tab = open_tab("/")
+  book_from(tab, 1)
+  tab.finger_down(board, 200.0, 100.0)
+  tab.finger_move(board, 0.0, 0.0)
+  expect marked(tab) == (0, 0)
+  cause = each("canceled", "hidden", "changed")
+  match cause {
+    "canceled" => tab.cancel_touch()
+    "hidden" => {
+      tab.hide()
+      tab.show()
+    }
+    else => tab.press_in("Move the bass down", "enter")
+  }
+
+  expect marked(tab) is none and rider_at(tab, :hazel) == (200, 100)
+  if cause != "canceled" {
+    tab.finger_move(board, 0.0, 100.0)
+    tab.finger_up()
+  }
+
+  expect starts(tab) == "C A E" and remarks(tab) == []
+  drag(tab, (200, 100), (0, 0))
+  expect starts(tab) == "C E A"
+}
+
+test "a rider who is removed during their drag doesn't come back at the drop" {
+  tab = open_tab("/")
+  book_from(tab, 1)
+  hold(tab, (200, 100), each((200, 100), (0, 0)))
+  tab.press_in("Remove Hazel", "enter")
+  tab.point_at(board, 0.0, 100.0)
+  tab.pointer_up()
+  expect starts(tab) == "C A" and tab.count(css(".rider")) == 2
+}
+
+test "a second finger neither takes over a drag nor ends it" {
+  tab = open_tab("/")
+  book_from(tab, 1)
+  tab.finger_down(board, 200.0, 100.0)
+  tab.finger_move(board, 0.0, 0.0)
+  tab.finger_down(board, 0.0, 100.0, finger: 2)
+  tab.finger_move(board, 100.0, 100.0, finger: 2)
+  tab.finger_up(finger: 2)
+  expect starts(tab) == "C A E" and marked(tab) == (0, 0)
+  tab.finger_up()
+  expect starts(tab) == "C E A" and remarks(tab) == ["Hazel and Otis traded places."]
+}
+
+test "in play, a rider can't be dragged" {
+  tab = open_tab("/")
+  drag(tab, (200, 100), (100, 100))
+  expect place_of(tab, :hazel) == "seat E" and standing(tab) == "Gig 1 of 12: 0"
+}
