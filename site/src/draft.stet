@@ -36,6 +36,9 @@ pub var left_out = List<Who>()
 // The two who traded places in the latest change, with the one who was moved first.
 pub var traded: (Who, Who)? = none
 
+// If the latest drop in the cabin was refused, who it would have put where.
+pub var misplaced: (Who, Place)? = none
+
 // The draft's puzzle and its par, if it can be saved.
 pub live ready: Playable? = if @current?.booking is some(booking)
     and booking_flaws(booking).is_empty()
@@ -107,9 +110,14 @@ pub fn set_rider(changed: Rider) {
 
 pub fn move_rider(who: Who, to: Place) {
   before = copy (@current else return).booking.puzzle
-  :moved(after, partner) = reseat(before, before.position_of(who), to) else return
-  set_puzzle(after)
-  @traded = partner.map(at => (who, before.riders[at].who))
+  match reseat(before, before.position_of(who), to) {
+    :moved(after, partner) => {
+      set_puzzle(after)
+      @traded = partner.map(at => (who, before.riders[at].who))
+    }
+    :already_there => @misplaced = none
+    :refused(rider, place) => @misplaced = (rider, place)
+  }
 }
 
 pub fn save() {
@@ -125,6 +133,7 @@ fn keep(next: Draft?) {
   if next != @current { @traded = none }
   @current = next
   @left_out = []
+  @misplaced = none
   text = next.map(it => json.encode(Stored { code: code_for(it.booking), replaces: it.replaces }))
   @is_unsaved = not Storage.set(:session, draft_key, text)
 }

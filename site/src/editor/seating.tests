@@ -123,6 +123,36 @@ test "a finger drags the cake to the floor by A, and doesn't scroll the page" {
   expect tab.texts(css(".score")) == ["16 moves, with a par of 16."]
 }
 
+test "nobody is dropped at the wheel, and no person ends up on the floor, and the page says why" {
+  set_time_limit(120s)
+  tab = open_tab("/")
+  book_from(tab, 12)
+  before = lineup(tab)
+  refused = [
+    ((200, 200), (300, 0), "Cleo can't start in the driver's seat."),
+    ((100, 100), (300, 0), "The cake can't start in the driver's seat."),
+    ((200, 200), (100, 0), "Cleo can't start on the floor."),
+    ((200, 100), (100, 100), "Dot can't start on the floor."),
+    ((100, 100), (100, 200), "Otis can't start on the floor."),
+  ]
+
+  for (from, to, why) in refused {
+    hold(tab, from, to)
+    expect marked(tab) is none
+    tab.pointer_up()
+    expect remarks(tab) == ["{why} So nobody moved."]
+    expect lineup(tab) == before and par_shown(tab) == "Par 24" and tab.is_enabled("Save")
+  }
+
+  drag(tab, (0, 0), (100, 100))
+  expect remarks(tab) == ["The cat and the cake traded places."]
+
+  // Neither of these is a change.
+  drag(tab, (0, 0), (20, 20))
+  drag(tab, (0, 0), (-60, 0))
+  expect remarks(tab) == ["The cat and the cake traded places."] and rider_at(tab, :cake) == (0, 0)
+}
+
 test "a drag that's interrupted changes nothing, and the next one works" {
   tab = open_tab("/")
   book_from(tab, 1)
