@@ -65,17 +65,37 @@ view Row(puzzle: Puzzle, rider: Rider) {
   </div>
 }
 
+// The arrow keys choose each option that they pass, which would shuffle everyone on the way. So
+// each step of a walk is a move from where it began, for as long as the draft is as it left it.
+data Walk { began: Puzzle, reached: Puzzle }
+
 view Start(puzzle: Puzzle, rider: Rider) {
+  var walk: Walk? = none
+  live origin: Puzzle = if @walk is some(it) and it.reached == puzzle { it.began } else { puzzle }
   live starts = puzzle.model.starts(rider.who)
   live chosen = @starts.find(rider.start) else panic("a start that isn't offered")
+
+  fn note_key(event: KeyEvent) {
+    opens_list = event.alt or event.key is "Enter" | " " | "F4"
+    @walk = if opens_list { none } else { Walk { began: @origin, reached: puzzle } }
+  }
+
+  fn choose(place: Place) {
+    draft.set_puzzle(@origin)
+    draft.move_rider(rider.who, place)
+    if edit @walk is some(it) and draft.current is some(now) { it.reached = now.booking.puzzle }
+  }
 
   <select
     aria-label="{rider.who.label}'s start"
     value={@chosen}
-    on.change={draft.move_rider(rider.who, @starts[value])}
+    on.change={choose(@starts[value])}
+    on.keydown={note_key(event)}
+    on.pointerdown={@walk = none}
+    on.blur={@walk = none}
   >
     for index, place in @starts key index {
-      is_refused = reseat(puzzle, puzzle.position_of(rider.who), place) is :refused(_, _)
+      is_refused = reseat(@origin, @origin.position_of(rider.who), place) is :refused(_, _)
       <option value="{index}" disabled={is_refused}>{start_name(puzzle.model.cab(), place)}</option>
     }
   </select>

@@ -1,4 +1,4 @@
-import test_tabs { BrowserTab, becomes_true, css, open_blank_tab, open_tab, role }
+import test_tabs { BrowserTab, becomes_true, browser_only, css, open_blank_tab, open_tab, role }
 import ../booking/link { code_for }
 import ../booking/samples { copy_of, spot }
 import ../helpers {
@@ -151,6 +151,32 @@ test "choosing a start that's taken trades places, and the page says so until th
   expect remarks(tab) == ["The gig needs a title."]
   tab.type("Cat's start", "Seat B")
   expect remarks(tab) == ["The cat and the sax case traded places.", "The gig needs a title."]
+}
+
+test "arrow keys that walk through a row's starts leave everyone on the way where they were" {
+  set_time_limit(120s)
+  browser_only()
+  tab = open_tab("/")
+  book_from(tab, 11)
+  tab.press_in("Cleo's start", "up")
+  expect starts(tab) == "E A C F G D B H" and remarks(tab) == ["Cleo and Dot traded places."]
+  tab.press("down")
+  expect starts(tab) == "F A C E G D B H" and remarks(tab) == []
+  for _ in 0..5 { tab.press("up") }
+  expect starts(tab) == "A F C E G D B H" and par_shown(tab) == "Par 18"
+  expect remarks(tab) == ["Cleo and Otis traded places."]
+
+  // Leaving the row settles that trade.
+  tab.focus("Title")
+  tab.press_in("Cleo's start", "down")
+  expect starts(tab) == "B F C E G D A H"
+
+  // So does a finger's drag, which leaves the focus where it is.
+  tab.finger_down(css(".board"), 100.0, 200.0)
+  tab.finger_move(css(".board"), 200.0, 200.0)
+  tab.finger_up()
+  tab.press("down")
+  expect starts(tab) == "C F B E H D A G"
 }
 
 test "a bag on the floor is offered another bag's seat, but not a person's" {
