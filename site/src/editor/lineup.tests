@@ -1,4 +1,4 @@
-import test_tabs { BrowserTab, becomes_true, browser_only, css, open_blank_tab, open_tab, role }
+import test_tabs { BrowserTab, becomes_true, css, open_blank_tab, open_tab, role }
 import ../booking/link { code_for }
 import ../booking/samples { copy_of, spot }
 import ../helpers {
@@ -155,7 +155,6 @@ test "choosing a start that's taken trades places, and the page says so until th
 
 test "arrow keys that walk through a row's starts leave everyone on the way where they were" {
   set_time_limit(120s)
-  browser_only()
   tab = open_tab("/")
   book_from(tab, 11)
   tab.press_in("Cleo's start", "up")
