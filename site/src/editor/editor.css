@@ -34,6 +34,12 @@ h1 { margin: 0 auto 0 0; font-size: clamp(1rem, 4.5vw, 1.6rem); line-height: 1.1
 
 @media (max-width: 860px) and (orientation: portrait), (max-width: 640px) and (min-height: 480px) {
   .editor { grid-template: "header" auto "preview" 46dvh "fields" minmax(0, 1fr) / minmax(0, 1fr); gap: 6px; padding: 6px 8px 0 }
+
+  /* There's room for the par on two lines, so that the picture doesn't jump after a drop. */
+  header { min-height: 44px }
+  h1 { flex-shrink: 9; line-height: 1 }
+  .par { padding: 4px }
+
   .preview { margin-inline: -8px; border-radius: 0 }
   .par, .remarks { font-size: 0.82rem }
 }

@@ -1,7 +1,7 @@
 import test_tabs { BrowserTab, css, open_blank_tab, open_tab }
 import ../helpers {
-  book_from, choose, click_through, lineup, par_shown, place_of, reload, remarks, save, standing,
-  starts, your_gigs,
+  await_pars, book_from, choose, click_through, lineup, par_shown, place_of, reload, remarks, save,
+  standing, starts, your_gigs,
 }
 
 with test_tabs
@@ -121,6 +121,24 @@ test "a finger drags the cake to the floor by A, and doesn't scroll the page" {
   save(tab)
   click_through(tab, "NNE><W<NESSENN12")
   expect tab.texts(css(".score")) == ["16 moves, with a par of 16."]
+}
+
+test "on a phone, the picture stays where it is while a drop's par is worked out" {
+  set_time_limit(120s)
+  tab = open_blank_tab()
+  if each(true, false) { tab.add_touch_screen() }
+  tab.visit("/")
+  book_from(tab, 1)
+  for (width, from, to) in [
+    (320, (0, 0), (100, 0)), (390, (0, 100), (0, 0)), (430, (200, 100), (100, 100)),
+  ] {
+    tab.resize(width, 760)
+    await_pars()
+    before = tab.bounding_box(board)
+    drag(tab, from, to)
+    expect tab.texts(css(".par")) == ["Working out the par…"]
+    expect (width, tab.bounding_box(board)) == (width, before)
+  }
 }
 
 test "nobody is dropped at the wheel, and no person ends up on the floor, and the page says why" {
