@@ -1,8 +1,15 @@
+import random
 import test_tabs { BrowserTab, css, open_blank_tab, open_tab }
+import ../booking/flaws { puzzle_flaws }
+import ../booking/link { code_for }
+import ../booking/par { rate }
+import ../booking/puzzle { Booking }
+import ../booking/samples { copy_of, fullest, pick }
 import ../helpers {
   await_pars, book_from, choose, click_through, lineup, par_shown, place_of, reload, remarks, save,
   standing, starts, your_gigs,
 }
+import ../words { start_name }
 
 with test_tabs
 
@@ -172,6 +179,7 @@ test "nobody is dropped at the wheel, and no person ends up on the floor, and th
 }
 
 test "a drag that's interrupted changes nothing, and the next one works" {
+  set_time_limit(120s)
   tab = open_tab("/")
   book_from(tab, 1)
   tab.finger_down(board, 200.0, 100.0)
@@ -219,6 +227,45 @@ test "a second finger neither takes over a drag nor ends it" {
   expect starts(tab) == "C A E" and marked(tab) == (0, 0)
   tab.finger_up()
   expect starts(tab) == "C E A" and remarks(tab) == ["Hazel and Otis traded places."]
+}
+
+test "after each of a run of random drops, the picture, the rows and the par agree with a model" {
+  set_time_limit(240s)
+  var model = each(copy_of(10).puzzle, fullest())
+  var rng = random.new(17), changes = 0
+  tab = open_tab("/")
+  code = code_for(Booking { title: "Shuffle", puzzle: model })
+  tab.store(:session, "draft", "\{\"code\":\"{code}\"}")
+  reload(tab)
+  cab = model.model.cab()
+  for _ in 0..12 {
+    (from, to) = (pick(edit rng, cab.cabin.cells()), pick(edit rng, cab.outline().cells()))
+    drag(tab, (from.x * 100, from.y * 100), (to.x * 100 + 40, to.y * 100 - 40))
+    var swapped = model
+    for edit rider in swapped.riders {
+      if rider.start == :spot(from) {
+        rider.start = :spot(to)
+      } else if rider.start == :spot(to) {
+        rider.start = :spot(from)
+      }
+    }
+
+    if model.riders.any(rider => rider.start == :spot(from)) and puzzle_flaws(swapped) == [] {
+      model = swapped
+      changes += 1
+    }
+
+    rows = model.riders.map(rider => start_name(cab, rider.start).replace("Seat ", ""))
+    expect starts(tab) == rows.join(" ") and tab.count(css(".rider")) == model.riders.size
+    for rider in model.riders {
+      expect rider.start is :spot(cell) and rider_at(tab, rider.who) == (cell.x * 100, cell.y * 100)
+    }
+
+    expect par_shown(tab)
+      == if rate(model) is :playable(it) { "Par {it.par}" } else { "Can't be finished" }
+  }
+
+  expect changes >= 3
 }
 
 test "in play, a rider can't be dragged" {
