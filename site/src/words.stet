@@ -172,10 +172,6 @@ pub fn trade_text(mover: Who, partner: Who) -> Text {
   "{subject(mover)} and {mention(partner)} traded places."
 }
 
-pub fn refusal_text(cab: Cab, who: Who, place: Place) -> Text {
-  "{flaw_text(cab, :wrong_start(who, place))} So nobody moved."
-}
-
 pub fn window_name(model: Model, window: Window) -> Text {
   if model.door_with(window) is some(door) { return "In the {door.name}" }
   side = if window.side is :north { "Far side" } else { "Curb side" }

@@ -37,7 +37,7 @@ h1 { margin: 0 auto 0 0; font-size: clamp(1rem, 4.5vw, 1.6rem); line-height: 1.1
 
   /* There's room for the par on two lines, so that the picture doesn't jump after a drop. */
   header { min-height: 44px }
-  h1 { flex-shrink: 9; line-height: 1 }
+  h1 { flex-shrink: 9; min-width: 2.8em; line-height: 1 }
   .par { padding: 4px }
 
   .preview { margin-inline: -8px; border-radius: 0 }

@@ -3,7 +3,7 @@ import ../booking/flaws { booking_flaws, puzzle_flaws }
 import ../booking/puzzle { Booking, Model, Puzzle }
 import ../draft { Draft }
 import ../pars
-import ../words { flaw_text, no_room_text, refusal_text, trade_text, window_name }
+import ../words { flaw_text, no_room_text, trade_text, window_name }
 import ./lineup { Lineup }
 import ./picture { Picture }
 import ./sidewalk { Sidewalk }
@@ -72,7 +72,7 @@ fn warnings_for(shown: Draft) -> List<Text> {
   var warnings = List<Text>()
   if not draft.left_out.is_empty() { warnings.push(no_room_text(draft.left_out)) }
   if draft.misplaced is some((who, place)) {
-    warnings.push(refusal_text(shown.booking.puzzle.model.cab(), who, place))
+    warnings.push(flaw_text(shown.booking.puzzle.model.cab(), :wrong_start(who, place)))
   }
 
   if draft.is_unsaved {

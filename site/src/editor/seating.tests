@@ -136,6 +136,11 @@ test "on a phone, the picture stays where it is while a drop's par is worked out
   if each(true, false) { tab.add_touch_screen() }
   tab.visit("/")
   book_from(tab, 1)
+  if each("Book", "Edit") == "Edit" {
+    save(tab)
+    choose(tab, 1, "Edit")
+  }
+
   for (width, from, to) in [
     (320, (0, 0), (100, 0)), (390, (0, 100), (0, 0)), (430, (200, 100), (100, 100)),
   ] {
@@ -165,7 +170,7 @@ test "nobody is dropped at the wheel, and no person ends up on the floor, and th
     hold(tab, from, to)
     expect marked(tab) is none
     tab.pointer_up()
-    expect remarks(tab) == ["{why} So nobody moved."]
+    expect remarks(tab) == [why]
     expect lineup(tab) == before and par_shown(tab) == "Par 24" and tab.is_enabled("Save")
   }
 
