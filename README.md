@@ -138,6 +138,8 @@ Booked gigs:
 - Two puzzles have the same id only if they're the same puzzle. A booked gig's best and moves are kept under that id.
 - A score is removed only in taking in a booked gig or deleting one, and removing one changes no other.
 - Removing a rider leaves neither them nor their lap in the draft.
+- Moving a rider never loses or doubles anyone, and changes nobody's choices or place in the list. They go where they were sent, whoever was there takes their old start, and the rest stay put.
+- Such a move never gives a good draft a flaw, and is refused only if one of the two would end up where they may not start.
 
 ## Where the proofs stop
 
@@ -150,6 +152,7 @@ Booked gigs:
 - That a search for a hint ever ends is only tested, and so is which obstacle a canceled move is blamed on.
 - The twelve's pars are written by hand, so they're tested and not proved.
 - It's only tested that the page opens a booked gig by way of its par, saves and removes things under the right id, and shows the par of the draft that's on the screen. So are doubles, Edit, Delete, and all that a change of cab or a removal keeps.
+- Which move a drop or a row asks for is only tested. So are the marked square, what's said of a trade or a refusal, drags that change nothing, and that the picture, the rows and the par agree afterward.
 - It's only tested that every gig has a code, that its link is within 500 characters (the longest has 444), and that one that's cut short or altered is refused. A checksum catches an accident, and not a forgery, but a forged gig is held to the same rules.
 - The rules for a booked gig share the cabs' plans and the size of the play area with the code.
 
@@ -161,6 +164,7 @@ Booked gigs:
 - The displayed order of preference is read back in Chromium, by where things land on the screen. That covers each rider's tag and chips at the start of every gig, the letters on every cab's seats, and examples of the numbered choices and the struck ones. A tag's lap is read by its name, and a face by its class and not by its pixels. The style sheet is checked for a color of each rider's own.
 - Two tabs that play, undo, restart, change gigs and reload are compared, step by step, with a plain model of the rules for keeping a gig, in progress.tests.
 - Two tabs that open links, edit, delete, play and reload are compared in the same way, in book.tests. The pars of random booked gigs are compared with the plain model's. The editor is tried by mouse, keys and touch, and the fullest gig, with the longest title, at 1366 by 620 and on three phone screens.
+- Random drops in the van are compared with a plain swap of two squares, by reading back the picture, the rows and the par. Riders are dragged by a mouse, a finger and two fingers at once.
 - The longest caption of each kind, which for moves is found by trying every one in each of the twelve, shows whole at sixty sizes of window. Every gig's cab shows whole at six, and its buttons are in view on six phone screens, with touch and without. A wider font, or a booked gig's longer chain, may make the caption's box grow.
 - All else that the page shows and hears. Page tests read back the list, the meter, the captions, the arrows and where things are drawn. They cover the buttons, the keys, swings of more than a full turn, drags that are interrupted, hints that are overtaken, damaged and full storage, windows from 320 to 1920 pixels wide and random steps. They check that no sliding door opens over the window or a doorway.
 
@@ -183,11 +187,11 @@ The choice of notes has a test, but nobody has listened to the sound. The animat
 | panels/ | The buttons, the list of riders, the caption and the dialogs |
 | words.stet, tune.stet | What's said and what's played for each move |
 
-The page uses Stet's look, icons, dialog, shortcuts, toasts, the combobox's MultiSelect and extra/sortable. It leaves out these parts.
+The page uses Stet's look, icons, dialog, shortcuts, toasts, the combobox's MultiSelect and extra/sortable, whose dragging also moves the riders in the editor's picture. It leaves out these parts.
 
 - extra/undo, because the history is inside `Game`, where the claims cover it, and a hint searches back through it.
 - extra/data_table, because the riders are a short list whose order is a rule, and mustn't be sorted, and Your gigs are tickets like the twelve.
 - extra/gestures, because it pans and zooms, and the bass moves by squares and quarter turns.
 - `storage.slot` for the moves and the booked gigs, because each gig needs its own key and a slot's is fixed, and `storage.records`, because it loads after the board is first drawn. The scores are in a slot.
 - Tooltips, and toasts for moves, because they'd cover the board. The caption under it does their job. Toasts tell only of links and doubles.
-- extra/sortable's dragging for the editor's picture, because a finger has to rest before it lifts a thing, and the bass follows one at once, as it does in play.
+- extra/sortable's dragging for the editor's bass and furniture, because they change the draft square by square, and have no lift, drop or cancel.
