@@ -26,7 +26,10 @@ pub view Picture(puzzle: Puzzle) {
       for door in @street.cab.doors {
         <DoorLeaf door={door} street={@street} is_open={true}/>
       }
-      <StartingCrowd cab={@street.cab} riders={puzzle.riders.filter(rider => rider.who != @lifted)}/>
+      <StartingCrowd
+        cab={@street.cab}
+        riders={puzzle.riders.filter(rider => rider.who != @lifted)}
+      />
     </g>
     <g
       class="bass"

@@ -17,7 +17,11 @@ pub fn center(cell: Cell) -> Point { Point { x: F64(cell.x) * square, y: F64(cel
 
 // The square of an area that a point is on.
 pub fn cell_at(point: Point, area: Area) -> Cell? {
-  cell = Cell { x: try (point.x / square).round().to_int(), y: try (point.y / square).round().to_int() }
+  cell = Cell {
+    x: try (point.x / square).round().to_int(),
+    y: try (point.y / square).round().to_int(),
+  }
+
   if area.has(cell) { cell } else { none }
 }
 
