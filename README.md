@@ -97,7 +97,7 @@ The whole cab and the whole caption always show. On a phone, so do all of the bu
 
 ## What's proved
 
-These hold for any cab, any riders and any moves, in calls that return and with coordinates that don't overflow. Those about moves are claimed of `attempt`, which every move, preview and hint goes through.
+These hold for any cab, any riders and any moves, as long as the code doesn't panic and no coordinate overflows. Every move, preview and hint goes through the same proved function, `attempt`. What the page shows, and what it keeps in the browser, are only tested, as the next section says.
 
 Moving the bass:
 
@@ -127,7 +127,7 @@ Keeping a gig:
 
 - Every game, however it came to be on the screen, is one that its moves reach from its level's start, with none of them canceled.
 - An unfinished game that's written down and read back is exactly the same game, with the same moves to undo. That's for a cab of up to nine doors, since a door is saved as a digit.
-- Any text at all is read either as a fresh game, or as a game of just those moves, each of which a player could make and none of which finishes the gig.
+- Whatever text is found in place of a gig's moves, either the gig starts afresh or it has exactly those moves. Each is one that a player could make, and none finishes the gig.
 - A score is recorded only in playing a move, and only for a game that's won. So leaving, reloading, restarting and undoing record none.
 
 Booked gigs:
@@ -135,24 +135,25 @@ Booked gigs:
 - A draft has no flaw exactly when it keeps to the rules above for its title, window, sidewalk and riders. It then starts legally, with the bass in nothing solid, and nobody under it, at the wheel or on someone else.
 - A puzzle that's given a par keeps to those rules, and can be finished in that many moves and in no fewer. One that's said to have no finish has none of any length. A gig that's made from such a puzzle has its level, its par and its id.
 - Reading a gig's code, which is what a link and storage hold, gives exactly that gig, with its title, and the riders and their choices in the same order.
-- Two puzzles have the same id only if they're the same puzzle. A booked gig's best and moves are kept under that id.
-- A score is removed only in taking in a booked gig or deleting one, and removing one changes no other.
+- Different puzzles never have the same id, which is the name that a booked gig's best and moves are saved under.
+- The page removes a score only when a booked gig is saved, opened by a link or deleted. Removing one changes no other.
 - Removing a rider leaves neither them nor their lap in the draft.
-- Moving a rider never loses or doubles anyone, and changes nobody's choices or place in the list. They go where they were sent, whoever was there takes their old start, and the rest stay put.
+- One move of a rider in the editor never loses or doubles anyone, and changes nobody's choices or place in the list. They go where they were sent, whoever was there takes their old start, and the rest stay put.
 - Such a move never gives a good draft a flaw, and is refused only if one of the two would end up where they may not start.
 
 ## Where the proofs stop
 
-- Apart from the rules on when a score is recorded or removed, and on making a gig of a puzzle, they end at site/src/rules and site/src/booking. No claim says what the page draws, which move a key or a drag asks for, or that the hint on the screen is for the current game.
-- When a gig's moves are saved and under which key, which gig a reload opens, the offer to undo a Restart and what two tabs do are only tested. So is that a finish does get its score, under the right gig.
+- The proofs cover site/src/rules and site/src/booking. Beyond those, they say only when a score may be recorded or removed, and that a booked gig has its puzzle's level, par and id. No claim says what the page draws, which move a key or a drag asks for, or that the hint on the screen is for the current game.
+- Nothing proves that a saved gig, its moves or its best score stays saved. What's saved or removed, and under which id, is only tested. So are doubles, Edit, Delete, full storage, two tabs, which gig a reload opens and the offer to undo a Restart.
+- It's only tested that a finish gets its score, with the right count of moves. The rules on scores also assume that the saved ones can be read. If they're damaged, every gig loses its best.
 - The claims share a few small definitions with the code, so a slip in one would change both: which line lies between two squares, which end of the bass is its neck, where a door's opening and its leaf are, which squares are in the cabin and the car, a level's first position, which letter a move is saved as, and `position_after`, by which the search calls `attempt`. These are only tested.
 - The meter and the result read the game through `Game.moves` and `Game.is_won`, which are only tested. So is what the list strikes out when there's no preview, apart from its never striking a choice that a move could give, and which previews count as a plan.
 - That people want only seats, and bags only the laps of people in the cab, is tested for each of the twelve.
 - A level's starting position is checked at run time, each time that it's opened.
-- That a search for a hint ever ends is only tested, and so is which obstacle a canceled move is blamed on.
+- That a search for a hint or a par ever ends is only tested, and so is which obstacle a canceled move is blamed on.
 - The twelve's pars are written by hand, so they're tested and not proved.
-- It's only tested that the page opens a booked gig by way of its par, saves and removes things under the right id, and shows the par of the draft that's on the screen. So are doubles, Edit, Delete, and all that a change of cab or a removal keeps.
-- Which move a drop or a row asks for is only tested. So are the marked square, what's said of a trade or a refusal, drags that change nothing, and that the picture, the rows and the par agree afterward.
+- It's only tested that the page works out a booked gig's par before opening it, and that the editor shows the par of the draft that's on the screen. So is what's left of a draft after a change of cab, or after a rider is removed.
+- Which moves a drop or a rider's row asks for is only tested. Choosing a start by keyboard can take several moves, so it isn't proved that only two riders end up moved. Also only tested are the marked square, what's said of a trade or a refusal, drags that change nothing, and that the picture, the rows and the par agree afterward.
 - It's only tested that every gig has a code, that its link is within 500 characters (the longest has 444), and that one that's cut short or altered is refused. A checksum catches an accident, and not a forgery, but a forged gig is held to the same rules.
 - The rules for a booked gig share the cabs' plans and the size of the play area with the code.
 
