@@ -35,3 +35,32 @@ These could hurt a player, but no rule forbids them.
 - If two tabs edit one gig, and the first saves a change to its puzzle, a new title from the second adds the old puzzle as a separate gig. It has no best score, and that editor gave no warning.
 - Opening a row's list of starts, moving through it by the arrow keys and pressing Escape makes the trade. Chromium does that with any select, but here it moves a second rider, and Escape calls off a drag.
 - A title that's only a zero-width space (U+200B) is accepted, and gives a gig with no visible name.
+
+## 2027-01-09, a second review, of 52b5227
+
+The code is the same as in the review above, so its bugs are still open. That one looked mostly at the editor and at storage, and this one mostly at play. I used the release build in Chromium, with real key, mouse and touch events.
+
+- I took 5,040 steps, mostly random, in the twelve gigs and 60 random booked ones, beside a model of the rules written for this review. After each one, the list, the meter, the doors, the folded seats and the places of the bass and the riders all agreed with it.
+- The model also agreed with 228 hints on how many moves there were to make or to undo. Of those, 22 were in lost games.
+- I finished each of the twelve in par with every slide and pivot dragged, once by mouse and once by finger.
+- I also tried double clicks, Caps Lock, a held Enter, a title typed through an input method, choices typed by their letters, and every change from one cab to another. So too a run of 10,000 moves, storage that's blocked, Back after another tab has played, a larger font, high contrast, and the result card on sixteen small screens.
+
+I found no wrong move, wrong hint or silent loss of data. I didn't try another browser or a real phone, or listen to the sound.
+
+### Bugs
+
+1. **A door that's beside the bass's neck ignores clicks on half of itself, and on all of itself once it's shut.**
+   - Input: in gig 4, play `WWW<ENN`, so that the neck is out of the back door. Click or tap the left half of that door, where it says "window". Then shut it by its right half, and click it on either side of the neck.
+   - Right: the first click shuts it, and the last opens it again. README.md says that a door is shut or opened by clicking it, and the door is in plain view, with nothing drawn over those parts.
+   - Seen: neither click does anything, and the caption doesn't change. The half that's nearer the neck is also dead for the winning move of gigs 5, 6, 8 and 12. The door's button and its key still work.
+
+2. **A bag on a lap is drawn behind its holder, if it's above them in the list.** This one is slight, and can't happen in the twelve.
+   - Input: book from gig 3, move the snare to the top of the riders, and save. Play `NE>NNN`.
+   - Right: the snare is drawn whole, in front of Cleo, as it is after the same moves in gig 3. The list says that it's on her lap.
+   - Seen: it's behind her head and shoulder, and about half of it is hidden.
+
+### For the owner to decide
+
+- In a dark high-contrast theme (`forced-colors: active`, which I emulated), the seat letters in the list of riders are nearly black on black. The line through a struck choice is gone too. The tags in the picture can still be read, but they don't show what's closed.
+- With storage full, finishing a gig brings up "Your changes couldn't be saved on this device.", which stays into the next gig. At 360 by 640 it covers seven of gig 2's eleven buttons until it's dismissed, and at 1366 by 768 it covers part of the caption. It doesn't say that it's the score that a reload will lose.
+- The result card takes the focus a second and a half before it shows. So pressing Enter twice on the last door's button opens the next gig, and the stars are never seen. The score is kept.
