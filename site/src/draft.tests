@@ -94,6 +94,41 @@ test "if storage is full, the gig that an edit was to replace isn't lost" {
   expect your_gigs(tab) == ["Side Door, Best 5 · Par 5, 2 moves in"]
 }
 
+// "Mine" is a copy of gig 1, with a best of 6 and 2 moves in. Its new title couldn't be saved.
+fn with_unsaved_title() -> BrowserTab {
+  tab = open_tab("/")
+  book_from(tab, 1)
+  tab.type("Title", "Mine")
+  helpers.save(tab)
+  click_through(tab, "E>NNN1")
+  choose(tab, 1, "Play")
+  click_through(tab, "E>")
+  tab.set_storage_full(true)
+  choose(tab, 1, "Edit")
+  tab.type("Title", "Mine, renamed")
+  helpers.save(tab)
+  tab
+}
+
+test "a saved gig outlasts a new title and then a new puzzle, if neither could be saved" {
+  tab = with_unsaved_title()
+  choose(tab, 1, "Edit")
+  tab.click("Move the bass down")
+  expect par_shown(tab) == "Par 7"
+  helpers.save(tab)
+  expect tab.texts(css(".unsaved")) == ["Storage is full, so this gig isn't saved."]
+  reload(tab)
+  expect your_gigs(tab) == ["Mine, Best 6 · Par 6, 2 moves in"]
+}
+
+test "Delete removes a saved gig whose new title couldn't be saved" {
+  tab = with_unsaved_title()
+  expect your_gigs(tab) == ["Mine, renamed, Best 6 · Par 6, 2 moves in"]
+  delete(tab, 1)
+  reload(tab)
+  expect your_gigs(tab) == []
+}
+
 test "an edit of a gig that another tab has deleted books it again" {
   (first, second) = (with_side_door(), open_tab("/"))
   choose(first, 1, "Edit")
