@@ -25,6 +25,11 @@ claim never uses Scores.record except [session.play]
 // Only taking in a booked gig, or deleting one, removes a score.
 claim never uses Scores.forget except [desk.admit, desk.ask_to_delete]
 
+// A saved gig is removed only once the player has said so, or another gig has been saved.
+claim before book.remove(id) {
+  dialog.confirm returned true or any book.put(entry) returned true { entry.id != id }
+}
+
 live shows_board = draft.current is none and desk.awaited is none
 
 view Page() {

@@ -42,16 +42,15 @@ pub fn next_number() -> Int {
   newest.number.checked_add(1) else newest.number
 }
 
-// Adds a gig, or replaces the one with its id.
-pub fn put(entry: Entry) {
-  stored = Stored { number: entry.number, code: code_for(entry.booking) }
-  if Storage.set(:local, entry.id, json.encode(stored)) {
-    _ = @unsaved.swap_remove(entry.id)
-  } else {
-    @unsaved[entry.id] = entry
-  }
+// Adds a gig, or replaces the one with its id. Returns whether the browser saved it.
+pub fn put(entry: Entry) -> Bool {
+  claim result == (Storage.set(:local, entry.id, _) returned true)
 
+  stored = Stored { number: entry.number, code: code_for(entry.booking) }
+  is_saved = Storage.set(:local, entry.id, json.encode(stored))
+  if is_saved { _ = @unsaved.swap_remove(entry.id) } else { @unsaved[entry.id] = entry }
   refresh()
+  is_saved
 }
 
 pub fn remove(id: Str) {

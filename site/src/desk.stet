@@ -101,7 +101,7 @@ pub fn admit(title: Str, playable: Playable, replaces: Text? = none) {
   // A damaged gig may have left a score or some moves behind.
   if same is none { progress.forget(id) }
   booking = Booking { title, puzzle: playable.puzzle }
-  book.put(Entry { id, number: replaced?.number else book.next_number(), booking })
+  _ = book.put(Entry { id, number: replaced?.number else book.next_number(), booking })
 
   // A gig that's saved never gives way to one that a reload would lose.
   if replaced is some(earlier) and earlier.id != id {
@@ -114,7 +114,7 @@ pub fn admit(title: Str, playable: Playable, replaces: Text? = none) {
 
 fn open_double(entry: Entry, playable: Playable) {
   toasts.show("You already have this gig, as “{entry.booking.title}”.", duration: 10s)
-  if book.is_unsaved(entry.id) { book.put(entry) }
+  if book.is_unsaved(entry.id) { _ = book.put(entry) }
   session.pick(gig_of(entry.booking.title, playable))
 }
 
