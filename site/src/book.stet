@@ -16,7 +16,8 @@ Stored is Json { is_saved = true }
 
 var saved = read_all()
 
-// Gigs that the browser wouldn't save. They last until a reload.
+// Gigs that the browser wouldn't save. They last until a reload, and each hides any saved gig that
+// has its id.
 var unsaved = Map<Text, Entry>()
 
 live other_tabs = storage.watch(id_prefix, on.outside_change: refresh())
@@ -55,9 +56,11 @@ pub fn put(entry: Entry) -> Bool {
 
 pub fn remove(id: Str) {
   _ = Storage.set(:local, id, none)
-  _ = @unsaved.swap_remove(id)
+  remove_unsaved(id)
   refresh()
 }
+
+pub fn remove_unsaved(id: Str) { _ = @unsaved.swap_remove(id) }
 
 fn read_all() -> List<Entry> {
   Storage.keys(:local).filter(key => key.starts_with(id_prefix)).filter_map(key => read_entry(key))

@@ -5,7 +5,8 @@ import test_tabs { BrowserTab, css, open_tab }
 import ./booking/link { id_for }
 import ./booking/samples { side_door }
 import ./helpers {
-  choose, click_through, delete, follow, link_to, open_gig, reload, save, standing, your_gigs,
+  choose, click_through, delete, follow, link_to, open_gig, open_set_list, reload, save, standing,
+  your_gigs,
 }
 
 with test_tabs
@@ -220,7 +221,8 @@ fn PlainShelf.admit(edit self, which: Int, puzzle: Int, title: Text, replaces: I
 }
 
 fn row_of(tab: BrowserTab, puzzle: Int) -> Int {
-  row = your_gigs(tab).find_where(row => row.contains("Par {pars[puzzle]}"))
+  open_set_list(tab)
+  row = tab.texts(css(".your-gigs .ticket")).find_where(row => row.contains("Par {pars[puzzle]}"))
   1 + (row else panic("puzzle {puzzle} isn't listed"))
 }
 
@@ -248,6 +250,8 @@ test "however storage fills, a gig stays saved until it's deleted or its replace
       follow(tab, link_to(shifted(puzzle, title)))
       plain.admit(which, puzzle, title, none)
     } else if rng.below(8) == 0 {
+      // A full browser lets the scores shrink, but the test's full storage refuses even that.
+      if plain.played.has(puzzle) { tab.set_storage_full(false) }
       delete(tab, row_of(tab, puzzle))
       plain.delete(which, puzzle)
     } else {
@@ -260,6 +264,9 @@ test "however storage fills, a gig stays saved until it's deleted or its replace
       plain.admit(which, next, title, puzzle)
     }
 
+    // The set list would count the moves on this tab's board, and not those that are kept.
+    open_gig(tab, 1)
     expect your_gigs(witness).sorted() == plain.listing(none)
+    expect your_gigs(tab).sorted() == plain.listing(which)
   }
 }

@@ -101,11 +101,11 @@ pub fn admit(title: Str, playable: Playable, replaces: Text? = none) {
   // A damaged gig may have left a score or some moves behind.
   if same is none { progress.forget(id) }
   booking = Booking { title, puzzle: playable.puzzle }
-  _ = book.put(Entry { id, number: replaced?.number else book.next_number(), booking })
+  is_saved = book.put(Entry { id, number: replaced?.number else book.next_number(), booking })
 
   // A gig that's saved never gives way to one that a reload would lose.
   if replaced is some(earlier) and earlier.id != id {
-    if book.is_unsaved(earlier.id) or not book.is_unsaved(id) { discard(earlier.id) }
+    if is_saved { discard(earlier.id) } else { discard_unsaved(earlier.id) }
   }
 
   gig = gig_of(title, playable)
@@ -135,6 +135,12 @@ pub action ask_to_delete(entry: Entry) {
 fn discard(id: Str) {
   book.remove(id)
   progress.forget(id)
+}
+
+// If the browser has this gig too, perhaps under an earlier title, that one stays.
+fn discard_unsaved(id: Str) {
+  book.remove_unsaved(id)
+  if not book.still_has(id) { progress.forget(id) }
 }
 
 pub fn gig_of(title: Str, playable: Playable) -> Gig {
