@@ -178,6 +178,51 @@ test "arrow keys that walk through a row's starts leave everyone on the way wher
   expect starts(tab) == "C F B E H D A G"
 }
 
+// Types into a select whose list is shut. Only Chromium answers that, and measuring asks for it.
+fn type_keys(tab: BrowserTab, target: Str, name: Str) {
+  _ = tab.bounding_box(target)
+  tab.focus(target)
+  for letter in name.lower_ascii().chars {
+    tab.press(if letter == ' ' { "space" } else { "{letter}" })
+  }
+}
+
+test "typing a start's name trades only with whoever is there" {
+  tab = open_tab("/")
+  book_from(tab, 11)
+  type_keys(tab, "Cleo's start", "Seat A")
+  expect starts(tab) == "A F C E G D B H" and par_shown(tab) == "Par 18"
+  expect remarks(tab) == ["Cleo and Otis traded places."]
+  tab.focus("Title")
+  tab.click("Save")
+  click_through(tab, "W>NSWNNWS>E>WENWN1")
+  expect tab.count(css(".result .earned")) == 3
+}
+
+test "typing the name of a bag's seat trades only with that bag" {
+  tab = open_tab("/")
+  book_from(tab, 12)
+  expect starts(tab) == "H G B D E I F Floor by C C A"
+  type_keys(tab, "Cleo's start", "Seat A")
+  expect starts(tab) == "A G B D E I F Floor by C C H" and par_shown(tab) == "Par 7"
+  expect remarks(tab) == ["Cleo and the cat traded places."]
+}
+
+test "a trade stays settled though the change that settled it is taken back" {
+  tab = open_tab("/")
+  book_from(tab, 11)
+  tab.press_in("Cleo's start", "up")
+  for (from, to) in [(0.0, 100.0), (100.0, 0.0)] {
+    tab.finger_down(css(".board"), from, 0.0)
+    tab.finger_move(css(".board"), to, 0.0)
+    tab.finger_up()
+  }
+
+  expect starts(tab) == "E A C F G D B H"
+  tab.press("up")
+  expect starts(tab) == "D A C F G E B H"
+}
+
 test "a bag on the floor is offered another bag's seat, but not a person's" {
   tab = open_tab("/")
   book_from(tab, 12)
