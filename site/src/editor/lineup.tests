@@ -1,6 +1,7 @@
-import test_tabs { BrowserTab, becomes_true, css, open_blank_tab, open_tab, role }
+import random
+import test_tabs { BrowserTab, becomes_true, css, open_blank_tab, open_tab, role, wait }
 import ../booking/link { code_for }
-import ../booking/samples { copy_of, spot }
+import ../booking/samples { copy_of, pick, spot }
 import ../helpers {
   await_pars, billing, book_from, click_through, follow, lineup, open_gig, open_set_list, par_shown,
   place_of, reload, remarks, set_choices, your_gigs, choose, starts,
@@ -221,6 +222,48 @@ test "a trade stays settled though the change that settled it is taken back" {
   expect starts(tab) == "E A C F G D B H"
   tab.press("up")
   expect starts(tab) == "D A C F G E B H"
+}
+
+// Does something that settles a trade in Cleo's row, and leaves everyone where they are.
+fn settle(tab: BrowserTab, way: Int) {
+  match way {
+    0 => for target in ["Title", "Cleo's start"] { tab.focus(target) }
+    1 => for key in ["enter", "escape"] { tab.press(key) }
+    2 => for key in ["alt+down", "escape"] { tab.press(key) }
+    3 => {
+      wait(2s)
+      for key in ["space", "escape"] { tab.press(key) }
+    }
+    else => for (from, to) in [(0.0, 100.0), (100.0, 0.0)] {
+      tab.finger_down(css(".board"), from, 0.0)
+      tab.finger_move(css(".board"), to, 0.0)
+      tab.finger_up()
+    }
+  }
+}
+
+test "whatever keys choose a start, the draft is one trade from where it was last settled" {
+  set_time_limit(5m)
+  tab = open_tab("/")
+  book_from(tab, 11)
+  tab.focus("Cleo's start")
+  var rng = random.new(each(1, 2, 3)), settled = starts(tab), steps = List.filled_by(20, it => it)
+  rng.shuffle(edit steps)
+  for step in steps {
+    if step < 5 {
+      settled = starts(tab)
+      settle(tab, step)
+    } else if step < 11 {
+      type_keys(tab, "Cleo's start", pick(edit rng, ["S", "Seat ", "Seat A", "Seat D", "Seat H"]))
+    } else {
+      tab.press(["up", "up", "down", "down", "home", "end", "pagedown", "alt", "shift"][step - 11])
+    }
+
+    // Every seat is taken, and Cleo is first in the list.
+    now = starts(tab)
+    (from, to) = (settled[..1], now[..1])
+    expect (step, now) == (step, settled.replace(from, "*").replace(to, from).replace("*", to))
+  }
 }
 
 test "a bag on the floor is offered another bag's seat, but not a person's" {
