@@ -74,7 +74,8 @@ Moving a rider, in the editor:
 - A dragged rider follows the pointer, and the square where they'd land is marked. The draft changes only at the drop, which is a change like any other. The picture, the rows and the par then describe the same draft.
 - A drop on their own square or outside the cabin changes nothing. Nor does a drag that's ended by Escape or interrupted, as it is by another change to the puzzle.
 - The rule on starts outranks a move, so nobody goes to the driver's seat, and no person to the floor, even in trade for a bag that's there. Such a square isn't marked, a drop on it says why nobody moved, and a row doesn't offer it.
-- Arrow keys that walk through a row's starts trade only with whoever is where they stop, so those on the way go back. Leaving the row, opening its list or another change to the puzzle settles the trade.
+- Arrow keys that walk through a row's starts trade only with whoever is where they stop, so those on the way go back. So does typing a start's name. Leaving the row, opening its list or another change to the puzzle settles the trade, and a settled trade is never taken back.
+- The browser doesn't tell the page whether a key opened the list. So Enter, F4, Alt with Up or Down, and a space are taken to open it, except for a space within a second of a typed character, which is part of a name. That's what Chromium does on Linux. Where a browser's keys differ, a trade may be settled too early or too late.
 - After a trade, the line under the picture says so, with the one who was moved first, beside any flaws and warnings. That lasts until the next change or a reload.
 
 In the set list:

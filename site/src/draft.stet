@@ -30,6 +30,9 @@ pub var current: Draft? = read_draft()
 
 pub var is_unsaved = false
 
+// This goes up with each change to the puzzle, even one that takes back the last.
+pub var revision = 0
+
 // Whoever the latest change left out, because the new cab had no room for them.
 pub var left_out = List<Who>()
 
@@ -131,6 +134,7 @@ pub fn close() { keep(none) }
 
 fn keep(next: Draft?) {
   if next != @current { @traded = none }
+  if next?.booking.puzzle != @current?.booking.puzzle { @revision += 1 }
   @current = next
   @left_out = []
   @misplaced = none

@@ -65,25 +65,49 @@ view Row(puzzle: Puzzle, rider: Rider) {
   </div>
 }
 
-// The arrow keys choose each option that they pass, which would shuffle everyone on the way. So
-// each step of a walk is a move from where it began, for as long as the draft is as it left it.
-data Walk { began: Puzzle, reached: Puzzle }
+// The arrow keys and typing choose each option that they pass, which would shuffle everyone on the
+// way. So each step of a walk is a move from where it began, until anything else changes the
+// puzzle.
+data Walk { began: Puzzle, revision: Int }
+
+// A space opens the list, unless it comes this soon after a character of a name. The page isn't
+// told which it did, so this is Chromium's own limit.
+const typing_pause_ms = 1000.0
 
 view Start(puzzle: Puzzle, rider: Rider) {
   var walk: Walk? = none
-  live origin: Puzzle = if @walk is some(it) and it.reached == puzzle { it.began } else { puzzle }
+  var typed_at: F64? = none
+  live origin: Puzzle = if @walk is some(it) and it.revision == draft.revision {
+    it.began
+  } else {
+    puzzle
+  }
+
   live starts = puzzle.model.starts(rider.who)
   live chosen = @starts.find(rider.start) else panic("a start that isn't offered")
 
   fn note_key(event: KeyEvent) {
-    opens_list = event.alt or event.key is "Enter" | " " | "F4"
-    @walk = if opens_list { none } else { Walk { began: @origin, reached: puzzle } }
+    opens_list = match event.key {
+      "Enter" | "F4" => true
+      "ArrowUp" | "ArrowDown" => event.alt
+      " " => not (@typed_at is some(time) and event.time_stamp - time <= typing_pause_ms)
+      else => false
+    }
+
+    @walk = if opens_list { none } else { Walk { began: @origin, revision: draft.revision } }
+    is_character = event.key.char_count() == 1 and not (event.ctrl or event.alt or event.meta)
+    if is_character and not opens_list { @typed_at = event.time_stamp }
+  }
+
+  fn leave() {
+    @walk = none
+    @typed_at = none
   }
 
   fn choose(place: Place) {
     draft.set_puzzle(@origin)
     draft.move_rider(rider.who, place)
-    if edit @walk is some(it) and draft.current is some(now) { it.reached = now.booking.puzzle }
+    if edit @walk is some(it) { it.revision = draft.revision }
   }
 
   <select
@@ -92,7 +116,7 @@ view Start(puzzle: Puzzle, rider: Rider) {
     on.change={choose(@starts[value])}
     on.keydown={note_key(event)}
     on.pointerdown={@walk = none}
-    on.blur={@walk = none}
+    on.blur={leave()}
   >
     for index, place in @starts key index {
       is_refused = reseat(@origin, @origin.position_of(rider.who), place) is :refused(_, _)
