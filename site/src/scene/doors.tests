@@ -1,5 +1,14 @@
-import test_tabs { BrowserTab, css, open_blank_tab }
+import random
+import test_tabs { BoundingBox, BrowserTab, css, open_blank_tab }
+import ../gigs { gigs }
 import ../helpers { click_through, open_gig }
+import ../rules/bass { Bass }
+import ../rules/game { Game }
+import ../rules/level { Level }
+import ../rules/moves { Move }
+import ../rules/shorthand { spell }
+import ../rules/solver { advise }
+import ./geometry { Point, cell_at, center, frame }
 
 with test_tabs
 
@@ -93,4 +102,98 @@ test "an open door takes a click by its hinge, though the next door is shut besi
   click_through(tab, "2")
   touch(tab, false, [(156.0, 276.0)])
   expect state(tab) == "2: shut shut"
+}
+
+// Where the doors are, in the drawing's units.
+fn leaves_of(tab: BrowserTab, level: Level) -> List<BoundingBox> {
+  (drawn, area) = (tab.bounding_box(css("#play-area")), frame(level.street.area))
+  scale = area.width / drawn.width
+  tab.bounding_boxes(css(".leaf")).map(box => BoundingBox {
+    x: area.x + (box.x - drawn.x) * scale,
+    y: area.y + (box.y - drawn.y) * scale,
+    width: box.width * scale,
+    height: box.height * scale,
+  })
+}
+
+fn is_near(box: BoundingBox, distance: F64, x: F64, y: F64) -> Bool {
+  box.overlaps(BoundingBox {
+    x: x - distance,
+    y: y - distance,
+    width: 2.0 * distance,
+    height: 2.0 * distance,
+  })
+}
+
+// The body fills most of its two squares, apart from its shoulders. The neck is a thin strip.
+fn may_hide(bass: Bass, x: F64, y: F64) -> Bool {
+  (dx, dy) = (x - center(bass.middle).x, y - center(bass.middle).y)
+  along = dx * F64(bass.heading.dx) + dy * F64(bass.heading.dy)
+  across = (dx * F64(bass.heading.dy) - dy * F64(bass.heading.dx)).abs()
+  along.abs() < 152.0 and across < if along > 54.0 { 16.0 } else { 50.0 }
+}
+
+// Points of a door that show, and are in one of the bass's squares or close to another door.
+fn crowded_points(tab: BrowserTab, game: Game, door: Int) -> List<(F64, F64)> {
+  leaves = leaves_of(tab, game.level)
+  var points = List<(F64, F64)>()
+  for across in [0.2, 0.8] {
+    for along in [0.08, 0.16, 0.3, 0.5, 0.7, 0.84, 0.92] {
+      leaf = leaves[door]
+      (right, down) = if leaf.width > leaf.height { (along, across) } else { (across, along) }
+      (x, y) = (leaf.x + right * leaf.width, leaf.y + down * leaf.height)
+      others = leaves.filter(other => other != leaf)
+      if may_hide(game.position.bass, x, y) or others.any(other => is_near(other, 1.0, x, y)) {
+        continue
+      }
+
+      is_by_bass = cell_at(Point { x, y }, game.level.street.area) is some(cell)
+        and game.position.bass.cells().has(cell)
+      if is_by_bass or others.any(other => is_near(other, 20.0, x, y)) { points.push((x, y)) }
+    }
+  }
+
+  points
+}
+
+fn state_of(game: Game) -> Text {
+  doors = game.level.street.cab.doors.map(door => if game.position.open.has(door) {
+    "open"
+  } else {
+    "shut"
+  })
+
+  "{game.moves()}: {doors.join(" ")}"
+}
+
+test "in every gig, a door that shows swings or says why not, whatever is beside it" {
+  set_time_limit(5m)
+  number = each(1..=gigs.size)
+  var game = Game(gigs[number - 1].level), rng = random.new(number), tried = 0
+  (is_phone, doors) = (number % 3 == 0, game.level.street.cab.doors)
+  tab = open_on(is_phone, number)
+  :route(route) = advise(game) else panic("there's no way to finish")
+
+  // The doors first go through each way of being open and shut.
+  for move in (doors + doors).map(door => Move.swing(door)) + route {
+    for index, door in doors {
+      var points = crowded_points(tab, game, index)
+      rng.shuffle(edit points)
+      for point in points[..min(points.size, 2)] {
+        tried += 1
+        touch(tab, is_phone, [point])
+        var after = copy game
+        is_made = after.play(:swing(door)) is :done(_, _)
+        expect (point, state(tab)) == (point, state_of(after))
+        expect tab.has_text(css(".caption"), "Canceled") == not is_made
+
+        // Asking for a hint clears a refusal from the caption.
+        tab.press(if is_made { "z" } else { "h" })
+      }
+    }
+
+    if game.play(move) is :done(_, _) { click_through(tab, spell(game)[game.moves() - 1..]) }
+  }
+
+  expect tried > 0 and tab.count(css(".result")) == 1
 }
