@@ -19,6 +19,8 @@ It's a web page of HTML and SVG, written in Stet. Stet's pages are experimental,
 | Preview a move | Drag a little way, or point at its button | Shift, with a slide or a pivot |
 | Undo, restart or get a hint | Their buttons | Z, Shift+R and H |
 
+A door takes a click or a tap on any part of it that shows. Where that's in one of the bass's squares, a drag from there still moves the bass.
+
 Each rider's tag has their choices in order, with a letter for a seat and a name for a lap. Point at a rider to see them numbered on the seats. The list strikes out the choices that are closed whatever you do next: the driver's seat, a folded seat and a full lap. While you preview a move, it also strikes out the seats that the bass would fold or end up on, even if a stuck rider would cancel that move. A hint gives the next move of a shortest finish, or says how far to undo if there's no longer one.
 
 ## The rules

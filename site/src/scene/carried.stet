@@ -1,25 +1,28 @@
 // The bass as the player handles it. It follows a drag, and a move is made each time that it has
 // gone a whole square or a quarter turn. Letting go rounds to the nearer position.
 import page
+import ../rules/cab { Door }
 import ../rules/street { Street }
 import ../session
+import ./doors { door_at }
 import ./geometry { Point, center, frame, square, winding }
 import ./grip { Grip, Pull }
-import ./instrument { Body, Neck }
+import ./instrument { Body, Neck, Silhouette }
 
 // These are parts of a whole motion.
 const preview_from = 0.15
 const commit_from = 0.5
 const give = 0.1
 
-// A hold lapses for good if the game is played by other means, such as Undo.
-data Hold { pointer: Int, grip: Grip, revision: Int, pull: Pull? = none }
+// A hold lapses for good if the game is played by other means, such as Undo. `door` is one that
+// shows where the press was, which swings if the press never becomes a drag.
+data Hold { pointer: Int, grip: Grip, revision: Int, door: Door?, pull: Pull? = none }
 
 pub view CarriedBass() {
   var hold: Hold? = none
   live held: Hold? = if @hold?.revision == session.revision { @hold } else { none }
 
-  fn grab(event: PointerEvent) {
+  fn grab(event: PointerEvent, door: Door?) {
     if event.button != 0 or @held is not none or session.game.is_won() { return }
     @hold = Hold {
       pointer: event.id,
@@ -28,6 +31,7 @@ pub view CarriedBass() {
         pointer_at(event, session.game.level.street) else return,
       ),
       revision: session.revision,
+      door,
     }
   }
 
@@ -37,7 +41,7 @@ pub view CarriedBass() {
     pointer = pointer_at(event, session.game.level.street) else return
     var grip = current.grip.moved_to(session.game.position.bass, pointer)
     pull = follow(edit grip, pointer)
-    @hold = Hold { pointer: event.id, grip, revision: session.revision, pull }
+    @hold = Hold { ..current, grip, revision: session.revision, pull }
     session.consider(
       if pull is some(next) and next.amount >= preview_from { :carry(next.motion) } else { none }
     )
@@ -45,12 +49,13 @@ pub view CarriedBass() {
 
   fn let_go(event: PointerEvent, is_meant: Bool) {
     if @hold?.pointer != event.id { return }
-    last_pull = @held?.pull
+    ended = copy @held
     @hold = none
     session.consider(none)
-    if is_meant and last_pull is some(pull) and pull.amount >= commit_from {
-      session.play(:carry(pull.motion))
-    }
+    if not is_meant { return }
+    Hold { grip, door, pull, .. } = ended else return
+    if grip is :undecided(_) and door is some(clicked) { session.play(:swing(clicked)) }
+    if pull is some(last) and last.amount >= commit_from { session.play(:carry(last.motion)) }
   }
 
   live pose = leaning(@held?.pull)
@@ -59,7 +64,7 @@ pub view CarriedBass() {
     class="bass"
     class.held={@held is not none}
     style.transform="translate({@pose.0.x}px, {@pose.0.y}px) rotate({@pose.1}deg)"
-    on.pointerdown={grab(event)}
+    on.pointerdown={grab(event, none)}
     on.pointermove={drag(event)}
     on.pointerup={let_go(event, true)}
     on.pointercancel={let_go(event, false)}
@@ -72,7 +77,19 @@ pub view CarriedBass() {
       class.invited={session.game.moves() == 0}
       d="M-20-126q-14 3-26 9m7-12-7 12 13 3M20-126q14 3 26 9m-7-12 7 12-13 3"
     />
-    <rect class="handle" x="-50" y="-150" width="100" height="300"/>
+    // The bass is grabbed anywhere in its squares, but it only hides a door with its own shape.
+    <rect
+      class="handle"
+      x="-50"
+      y="-150"
+      width="100"
+      height="300"
+      on.pointerdown={grab(
+        event,
+        door_at(session.game.level.street.cab, event.client_x, event.client_y),
+      )}
+    />
+    <Silhouette class="shape"/>
   </g>
 }
 

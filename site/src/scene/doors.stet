@@ -1,5 +1,6 @@
 // The doors, and the window that's rolled down.
-import ../rules/cab { Door }
+import page
+import ../rules/cab { Cab, Door }
 import ../rules/street { Street }
 import ./geometry { bearing, center, midpoint }
 
@@ -34,13 +35,15 @@ pub view DoorLeaf(door: Door, street: Street, is_open: Bool, ...g) {
     <g transform="translate({width - 50.0} 59)">
       <g
         class="door"
+        data-door={door.name}
         class.open={is_open}
         class.sliding={door.hanging is :sliding}
         class.back={street.cab.has_trunk}
         class.rearmost={door.cell.x == 0}
         ...
       >
-        <rect class="reach" x={-width} y="-20" width={width} height="44"/>
+        // This stops short of the door's tip, where it would cover the hinge of the next door.
+        <rect class="reach" x={16.0 - width} y="-20" width={width - 16.0} height="44"/>
         <rect class="leaf" x={2.0 - width} y="-9" width={width - 4.0} height="18" rx="6"/>
         if door.fills(street.window) {
           // Mirroring this again keeps its label readable.
@@ -51,6 +54,15 @@ pub view DoorLeaf(door: Door, street: Street, is_open: Bool, ...g) {
       </g>
     </g>
   </DoorFrame>
+}
+
+// The door on the board that would take a click at this point of the window, if nothing were over
+// it.
+pub fn door_at(cab: Cab, x: F64, y: F64) -> Door? {
+  pixel = page.Rect { x: x - 0.5, y: y - 0.5, width: 1.0, height: 1.0 }
+  cab.doors.last_where(door => [".reach", ".leaf", ".window"].any(part => {
+    page.rect("[data-door='{door.name}'] {part}") is some(box) and box.overlaps(pixel)
+  }))
 }
 
 // The open window, where it's in the side of the cab and not in a door.

@@ -133,27 +133,27 @@ fn may_hide(bass: Bass, x: F64, y: F64) -> Bool {
   along.abs() < 152.0 and across < if along > 54.0 { 16.0 } else { 50.0 }
 }
 
-// Points of a door that show, and are in one of the bass's squares or close to another door.
-fn crowded_points(tab: BrowserTab, game: Game, door: Int) -> List<(F64, F64)> {
-  leaves = leaves_of(tab, game.level)
-  var points = List<(F64, F64)>()
+// Two points of a door that show, and are in one of the bass's squares or close to another door. If
+// there are none, it's any one that shows.
+fn draw_points(edit rng: random.Rng, tab: BrowserTab, game: Game, door: Int) -> List<(F64, F64)> {
+  var others = leaves_of(tab, game.level), shown = List<(F64, F64)>()
+  (leaf, bass) = (others.remove(door), game.position.bass)
   for across in [0.2, 0.8] {
     for along in [0.08, 0.16, 0.3, 0.5, 0.7, 0.84, 0.92] {
-      leaf = leaves[door]
       (right, down) = if leaf.width > leaf.height { (along, across) } else { (across, along) }
       (x, y) = (leaf.x + right * leaf.width, leaf.y + down * leaf.height)
-      others = leaves.filter(other => other != leaf)
-      if may_hide(game.position.bass, x, y) or others.any(other => is_near(other, 1.0, x, y)) {
-        continue
-      }
-
-      is_by_bass = cell_at(Point { x, y }, game.level.street.area) is some(cell)
-        and game.position.bass.cells().has(cell)
-      if is_by_bass or others.any(other => is_near(other, 20.0, x, y)) { points.push((x, y)) }
+      if may_hide(bass, x, y) or others.any(other => is_near(other, 1.0, x, y)) { continue }
+      shown.push((x, y))
     }
   }
 
-  points
+  rng.shuffle(edit shown)
+  crowded = shown.filter(((x, y)) => {
+    others.any(other => is_near(other, 20.0, x, y))
+      or (cell_at(Point { x, y }, game.level.street.area) is some(cell) and bass.cells().has(cell))
+  })
+
+  if crowded.is_empty() { shown[..min(shown.size, 1)] } else { crowded[..min(crowded.size, 2)] }
 }
 
 fn state_of(game: Game) -> Text {
@@ -177,9 +177,7 @@ test "in every gig, a door that shows swings or says why not, whatever is beside
   // The doors first go through each way of being open and shut.
   for move in (doors + doors).map(door => Move.swing(door)) + route {
     for index, door in doors {
-      var points = crowded_points(tab, game, index)
-      rng.shuffle(edit points)
-      for point in points[..min(points.size, 2)] {
+      for point in draw_points(edit rng, tab, game, index) {
         tried += 1
         touch(tab, is_phone, [point])
         var after = copy game
