@@ -61,6 +61,11 @@ class Tab {
     return result.value;
   }
 
+  // This is a PNG, in base 64.
+  async picture() {
+    return (await this.send("Page.captureScreenshot", { optimizeForSpeed: true })).data;
+  }
+
   async waitFor(selector) {
     for (let tries = 0; tries < 600; tries++) {
       if (await this.run((it) => document.querySelector(it) !== null, selector)) return;
