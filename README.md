@@ -98,6 +98,8 @@ By a link:
 
 The whole cab and the whole caption always show. On a phone, so do all of the buttons, with the tip and the list below them. The board shrinks to make room for that, but a window that's at most 640 pixels wide and under 540 high may have to be scrolled. At 1366 by 620, the list shows every rider of any gig.
 
+In a high-contrast theme, dark or light, the riders' choices are dark on cream and never faded, with a line through one that's struck and a ring round a rider's own seat. A hinted button has a border, and a star that isn't earned is hollow.
+
 ## What's proved
 
 These hold for any cab, any riders and any moves, as long as the code doesn't panic and no coordinate overflows. Every move, preview and hint goes through the same proved function, `attempt`. What the page shows, and what it keeps in the browser, are only tested, as the next section says.

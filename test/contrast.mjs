@@ -44,12 +44,12 @@ async function countPixels(selector, pictures, contrast) {
 async function standsOut(tab, selector, change, contrast) {
   const before = await tab.picture();
   await tab.run(`(selector) => {
-    window.changed = [...document.querySelectorAll(selector)]
+    window.classes = [...document.querySelectorAll("*")]
       .map((it) => [it, it.getAttribute("class")]);
-    for (const [element] of changed) (${change})(element);
+    document.querySelectorAll(selector).forEach(${change});
   }`, selector);
   const after = await tab.picture();
-  await tab.run(() => changed.forEach(([it, names]) => it.setAttribute("class", names ?? "")));
+  await tab.run(() => classes.forEach(([it, names]) => it.setAttribute("class", names ?? "")));
   const counts = await tab.run(countPixels, selector, [before, after], contrast);
   return counts.map((count) => count >= leastPixels);
 }
@@ -67,7 +67,7 @@ const styles = `
   * { transition: none !important; animation: none !important }
 `;
 const hide = (element) => element.classList.add("gone");
-const reopen = (element) => element.classList.remove("closed", "current");
+const reopen = (chip) => chip.closest(".wish").classList.remove("closed", "current");
 
 // For each of a row's choices, whether it can be read, and whether it has a line or a ring.
 async function readChoices(tab, row) {
@@ -76,7 +76,7 @@ async function readChoices(tab, row) {
 
   // Otherwise a letter that had only faded would count as marked.
   await addStyles(tab, `${styles} .chip > svg > * { visibility: hidden }`);
-  return { readable, marked: await standsOut(tab, `${row} .wish`, reopen, forShapes) };
+  return { readable, marked: await standsOut(tab, `${row} .chip`, reopen, forShapes) };
 }
 
 // What a screen reader is told of a choice says whether it's closed.
@@ -135,6 +135,10 @@ async function checkTheme(tab, theme) {
     await checkMarks(tab, theme, ".ticket > :not(.stars)", hide, forText);
     await checkMarks(tab, theme, ".earned", (it) => it.classList.remove("earned"), forShapes);
   }
+
+  await tab.click(".your-gigs header button");
+  await tab.waitFor(".par.found");
+  await checkMarks(tab, theme, "[aria-label='Move Cleo']", hide, forShapes);
 }
 
 await Promise.all(["dark", "light"].map((theme) => withTab((tab) => checkTheme(tab, theme))));

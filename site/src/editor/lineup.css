@@ -18,3 +18,6 @@
 .lineup :global(ul > li:has(.entry)) { background: var(--panel) }
 
 .waiting-list { --portrait: 22px; display: flex; flex-wrap: wrap; gap: 6px }
+
+/* A high-contrast theme leaves the handles their cream, even on white. */
+@media (forced-colors: active) { .lineup :global(.sortable-handle) { color: CanvasText } }

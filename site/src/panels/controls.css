@@ -22,3 +22,6 @@
 .doors button { white-space: normal; line-height: 1.2 }
 .doors .shut { color: var(--dim) }
 .controls button.hinted { box-shadow: 0 0 0 3px var(--breeze), 0 0 16px var(--breeze) }
+
+/* A high-contrast theme draws no shadows. */
+@media (forced-colors: active) { .controls button.hinted { border: 3px solid Highlight } }

@@ -50,4 +50,10 @@ li { margin: 0 }
 .under-way { grid-column: 1 / -1; color: var(--breeze); font-size: 0.85em }
 .ticket .stars > :not(.earned) { color: #58627f }
 
+/* A high-contrast theme gives every star one color, and leaves the current ticket its background. */
+@media (forced-colors: active) {
+  .stars > :not(.earned) :global(svg) { fill: none }
+  .ticket[aria-current="true"] { color: var(--cream) }
+}
+
 @keyframes appear { from { opacity: 0; translate: 0 16px; pointer-events: none } }

@@ -49,3 +49,10 @@ ol, .wish { display: flex; align-items: center; margin: 0 }
 /* A rider's own place is passed over too, but it's ringed and not struck out. */
 .current .chip { opacity: 0.6; box-shadow: 0 0 0 2px var(--panel), 0 0 0 4px var(--coat) }
 .current .chip::after { content: none }
+
+/* A high-contrast theme would take away a chip's background and its marks, but not its dark ink. */
+@media (forced-colors: active) {
+  .chip { forced-color-adjust: none }
+  .closed .chip { opacity: 1 }
+  .current .chip { box-shadow: 0 0 0 2px Canvas, 0 0 0 4px CanvasText }
+}
