@@ -1,4 +1,4 @@
-import test_tabs { BrowserTab, css, open_blank_tab, open_tab, role }
+import test_tabs { BrowserTab, css, open_blank_tab, open_tab, role, wait }
 import ./booking/samples { copy_of, side_door, spot }
 import ./helpers {
   await_pars, billing, click_through, follow, link_to, notices, open_gig, reload, standing,
@@ -93,6 +93,16 @@ test "a bad link says what's wrong, adds nothing, and leaves gig 1 under way" {
 
   click_through(tab, "NN1")
   expect tab.is_visible("Next gig")
+}
+
+test "a link that's cut short says so once, until the whole link is opened" {
+  link = link_to(Booking { ..copy_of(1), title: "Mine" })
+  tab = open_tab(link[..link.size - 5])
+  follow(tab, link[..link.size - 9])
+  wait(1m)
+  expect notices(tab) == ["This link is cut short, or can't be read. Nothing was added."]
+  follow(tab, link)
+  expect billing(tab) == "Mine: 0 of 6" and notices(tab) == []
 }
 
 test "after a bad link in a new tab, the booked gig that was on the screen comes back" {
