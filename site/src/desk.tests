@@ -1,7 +1,8 @@
 import test_tabs { BrowserTab, css, open_blank_tab, open_tab, role, wait }
 import ./booking/samples { copy_of, side_door, spot }
 import ./helpers {
-  await_pars, billing, click_through, follow, link_to, notices, open_gig, reload, standing,
+  await_pars, billing, book_from, click_through, follow, link_to, notices, open_gig, reload, save,
+  standing,
 }
 
 with test_tabs
@@ -103,6 +104,56 @@ test "a link that's cut short says so once, until the whole link is opened" {
   expect notices(tab) == ["This link is cut short, or can't be read. Nothing was added."]
   follow(tab, link)
   expect billing(tab) == "Mine: 0 of 6" and notices(tab) == []
+}
+
+test "whichever link came before, the page says just what it would of the last one alone" {
+  set_time_limit(120s)
+  links = [
+    bad_link("half"),
+    bad_link("both in A"),
+    bad_link("only A"),
+    link_to(side_door()),
+    link_to(copy_of(2)),
+  ]
+  (earlier, last, has_draft) = (links[each(0..5)], links[each(0..5)], each(false, true))
+
+  // Side Door is a double. The tidy player dismisses all that's said of the earlier link.
+  (tab, tidy) = (open_tab("/"), open_tab("/", browser: "tidy"))
+  for player in [tab, tidy] {
+    follow(player, link_to(side_door()))
+    if has_draft { book_from(player, 1) }
+    follow(player, earlier)
+  }
+
+  for _ in notices(tidy) {
+    tidy.click(css(".toast:nth-child(1 of .toast) [aria-label=Dismiss]"))
+  }
+
+  for player in [tab, tidy] { player.visit(last) }
+  expect notices(tab) == notices(tidy)
+  await_pars()
+  expect notices(tab) == notices(tidy)
+}
+
+test "opening a link leaves what was said of anything else" {
+  tab = open_tab("/")
+  for _ in 0..2 {
+    book_from(tab, 1)
+    save(tab)
+  }
+
+  follow(tab, link_to(side_door()))
+  expect notices(tab) == ["You already have this gig, as “Sound Check”."]
+}
+
+test "what's said of a link that was added goes by itself" {
+  tab = open_tab("/")
+  book_from(tab, 1)
+  for _ in 0..2 { follow(tab, link_to(side_door())) }
+  wait(9s)
+  expect notices(tab).size == 2
+  wait(2s)
+  expect notices(tab) == []
 }
 
 test "after a bad link in a new tab, the booked gig that was on the screen comes back" {
