@@ -91,7 +91,8 @@ In the set list:
 By a link:
 
 - "Copy link" gives at most 500 characters after the site's own address. They hold the whole gig, and no moves or scores. Opening it adds the gig and opens it, and the link then leaves the address bar, so that a reload doesn't open it again.
-- A link that's cut short, altered, breaks a rule or can't be finished says so, and adds nothing.
+- A link that's cut short, altered, breaks a rule or can't be finished says so, and adds nothing. That stays until it's dismissed or another link is opened.
+- Opening a link clears all that was said of an earlier one in that tab.
 - If storage is full, a new gig plays until a reload, and the page says that it isn't saved. A saved gig that it was to replace is kept, with its best and its moves, however many edits can't be saved. If the puzzle changed, the saved gig is listed too, under its saved title. If only the title did, they're one gig, and Delete removes the saved one.
 
 ### The layout

@@ -24,6 +24,9 @@ dialog { border-color: var(--line); background: var(--panel); color: var(--cream
 .toasts { --toasts-inset: 52px auto auto 50%; translate: -50% 0 }
 .toast, dialog.confirm { overflow-wrap: anywhere }
 
+/* What's said of a link is a toast with a button, but the button has no label and no use. */
+.toast button:empty { display: none }
+
 @media (prefers-reduced-motion: reduce) {
   *, *::before, *::after { animation: none !important; transition: none !important }
 }

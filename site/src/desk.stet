@@ -43,11 +43,19 @@ task follow_link {
   run while @has_link
   restart on router.fragment()
 
+  say_of_link.stop()
   if await take_in(@linked) is some(reason) {
-    toasts.show("{reason} Nothing was added.", kind: :error, duration: 0s)
+    say_of_link("{reason} Nothing was added.", :error, 0s)
   }
 
   router.replace("/")
+}
+
+// Only a toast with a button can be taken back, by stopping its caller. style.css hides the button.
+action say_of_link(text: Text, kind: toasts.Kind, duration: Duration) {
+  overlap if running
+
+  _ = await toasts.show_with_button(text, "", kind: kind, duration: duration)
 }
 
 // Returns why not, if the gig is refused.
@@ -59,9 +67,9 @@ fn take_in(sent: Booking?) -> Text? {
 
   :playable(playable) =
     await pars.work_out(booking.puzzle) else return "This link's gig can't be finished."
-  admit(booking.title, playable)
+  if admit(booking.title, playable) is some(notice) { say_of_link(notice, :info, 10s) }
   if draft.current is not none {
-    toasts.show("“{booking.title}” is open behind your draft. Cancel to see it.", duration: 10s)
+    say_of_link("“{booking.title}” is open behind your draft. Cancel to see it.", :info, 10s)
   }
 
   none
@@ -89,14 +97,18 @@ pub fn stop_waiting() {
   progress.note_on_screen(session.gig, session.game)
 }
 
-// Puts a gig in the book, in place of the one with the id `replaces`, and opens it.
-pub fn admit(title: Str, playable: Playable, replaces: Text? = none) {
+// Puts a gig in the book, in place of the one with the id `replaces`, and opens it. If it's a
+// double, this returns what to tell the player.
+pub fn admit(title: Str, playable: Playable, replaces: Text? = none) -> Text? {
   @wanted = none
   @admissions += 1
   book.refresh()
   id = id_for(playable.puzzle)
   (same, replaced) = (book.find(id), book.find(replaces else ""))
-  if same is some(double) and id != replaces { return open_double(double, playable) }
+  if same is some(double) and id != replaces {
+    open_double(double, playable)
+    return "You already have this gig, as “{double.booking.title}”."
+  }
 
   // A damaged gig may have left a score or some moves behind.
   if same is none { progress.forget(id) }
@@ -110,10 +122,10 @@ pub fn admit(title: Str, playable: Playable, replaces: Text? = none) {
 
   gig = gig_of(title, playable)
   if same is none { session.start(gig) } else { session.pick(gig) }
+  none
 }
 
 fn open_double(entry: Entry, playable: Playable) {
-  toasts.show("You already have this gig, as “{entry.booking.title}”.", duration: 10s)
   if book.is_unsaved(entry.id) { _ = book.put(entry) }
   session.pick(gig_of(entry.booking.title, playable))
 }

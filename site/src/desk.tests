@@ -102,6 +102,7 @@ test "a link that's cut short says so once, until the whole link is opened" {
   follow(tab, link[..link.size - 9])
   wait(1m)
   expect notices(tab) == ["This link is cut short, or can't be read. Nothing was added."]
+  expect tab.texts(css(".toast button")) == ["×"]
   follow(tab, link)
   expect billing(tab) == "Mine: 0 of 6" and notices(tab) == []
 }

@@ -1,6 +1,7 @@
 // The gig that's in the editor. It's kept for this tab alone, so two tabs can each have one.
 import json { Json }
 import page { Storage }
+import widgets/toasts
 import ./book { Entry }
 import ./booking/changes { bass_within, free_start, in_cab, nearest_in }
 import ./booking/flaws { Flaw, booking_flaws, puzzle_flaws }
@@ -126,7 +127,10 @@ pub fn move_rider(who: Who, to: Place) {
 pub fn save() {
   playable = @ready else return
   Draft { booking, replaces } = copy (@current else return)
-  desk.admit(booking.title, playable, replaces: replaces)
+  if desk.admit(booking.title, playable, replaces: replaces) is some(notice) {
+    toasts.show(notice, duration: 10s)
+  }
+
   close()
 }
 
