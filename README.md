@@ -6,6 +6,7 @@ It's a web page of HTML and SVG, written in Stet. Stet's pages are experimental,
 
     stet run --watch    # serves it at http://127.0.0.1:8080, and needs Node 22.15 or later
     stet test           # runs the tests, some of them in Chromium
+    stet test --scripts # also checks high contrast, in the built site
     stet prove          # proves the claims
     stet release        # writes the site to site/dist
 
@@ -103,7 +104,7 @@ In a high-contrast theme, dark or light, the riders' choices are dark on cream a
 
 ## What's proved
 
-These hold for any cab, any riders and any moves, as long as the code doesn't panic and no coordinate overflows. Every move, preview and hint goes through the same proved function, `attempt`. What the page shows, and what it keeps in the browser, are only tested, as the next section says.
+These hold for any cab, any riders and any moves, as long as the code doesn't panic and no coordinate overflows. Every move, preview and hint goes through the same proved function, `attempt`. What the page shows, and nearly all that it keeps in the browser, are only tested, as the next section says.
 
 Moving the bass:
 
@@ -143,14 +144,15 @@ Booked gigs:
 - Reading a gig's code, which is what a link and storage hold, gives exactly that gig, with its title, and the riders and their choices in the same order.
 - Different puzzles never have the same id, which is the name that a booked gig's best and moves are saved under.
 - The page removes a score only when a booked gig is saved, opened by a link or deleted. Removing one changes no other.
+- The page calls for a saved gig's removal only just after a yes to a question, or after the browser has saved another gig.
 - Removing a rider leaves neither them nor their lap in the draft.
 - One move of a rider in the editor never loses or doubles anyone, and changes nobody's choices or place in the list. They go where they were sent, whoever was there takes their old start, and the rest stay put.
 - Such a move never gives a good draft a flaw, and is refused only if one of the two would end up where they may not start.
 
 ## Where the proofs stop
 
-- The proofs cover site/src/rules and site/src/booking. Beyond those, they say only when a score may be recorded or removed, and that a booked gig has its puzzle's level, par and id. No claim says what the page draws, which move a key or a drag asks for, or that the hint on the screen is for the current game.
-- Nothing proves that a saved gig, its moves or its best score stays saved. What's saved or removed, and under which id, is only tested. So are doubles, Edit, Delete, full storage, two tabs, which gig a reload opens and the offer to undo a Restart.
+- The proofs cover site/src/rules and site/src/booking. Beyond those, they say only when a score may be recorded or removed, when a gig may be removed, and that a booked gig has its puzzle's level, par and id. No claim says what the page draws, which move a key, a click or a drag asks for, or that the hint on the screen is for the current game.
+- It's only tested that the gig which is removed is the one that was deleted or replaced, that nothing else takes it out of storage, and that its moves and its best stay with it. So is what's saved, and under which id, and so are doubles, Edit, Delete, full storage, two tabs, which gig a reload opens and the offer to undo a Restart.
 - It's only tested that a finish gets its score, with the right count of moves. The rules on scores also assume that the saved ones can be read. If they're damaged, every gig loses its best.
 - The claims share a few small definitions with the code, so a slip in one would change both: which line lies between two squares, which end of the bass is its neck, where a door's opening and its leaf are, which squares are in the cabin and the car, a level's first position, which letter a move is saved as, and `position_after`, by which the search calls `attempt`. These are only tested.
 - The meter and the result read the game through `Game.moves` and `Game.is_won`, which are only tested. So is what the list strikes out when there's no preview, apart from its never striking a choice that a move could give, and which previews count as a plan.
@@ -171,6 +173,10 @@ Booked gigs:
 - The displayed order of preference is read back in Chromium, by where things land on the screen. That covers each rider's tag and chips at the start of every gig, the letters on every cab's seats, and examples of the numbered choices and the struck ones. A tag's lap is read by its name, and a face by its class and not by its pixels. The style sheet is checked for a color of each rider's own.
 - Two tabs that play, undo, restart, change gigs and reload are compared, step by step, with a plain model of the rules for keeping a gig, in progress.tests.
 - Two tabs that open links, edit, delete, play and reload are compared in the same way, in book.tests. The pars of random booked gigs are compared with the plain model's. The editor is tried by mouse, keys and touch, and the fullest gig, with the longest title, at 1366 by 620 and on three phone screens.
+- Two tabs that open links, edit and delete while storage fills and empties are compared with a plain model too. What's said of a link is checked after every pair of five kinds of link.
+- Random keys and typed names in a row, among the ways of settling a trade, are compared with one plain swap.
+- The doors are clicked or tapped at every step of each gig's shortest route, mostly where the bass or another door is close.
+- With colors forced, dark and light, test/contrast.mjs measures the pixels of every choice at each gig's start, and of the lines and rings, the hinted button and the set list. That's Chromium's imitation of a high-contrast theme, and a real one hasn't been tried.
 - Random drops in the van are compared with a plain swap of two squares, by reading back the picture, the rows and the par. Riders are dragged by a mouse, a finger and two fingers at once.
 - The longest caption of each kind, which for moves is found by trying every one in each of the twelve, shows whole at sixty sizes of window. Every gig's cab shows whole at six, and its buttons are in view on six phone screens, with touch and without. A wider font, or a booked gig's longer chain, may make the caption's box grow.
 - All else that the page shows and hears. Page tests read back the list, the meter, the captions, the arrows and where things are drawn. They cover the buttons, the keys, swings of more than a full turn, drags that are interrupted, hints that are overtaken, damaged and full storage, windows from 320 to 1920 pixels wide and random steps. They check that no sliding door opens over the window or a doorway.
