@@ -102,6 +102,17 @@ The whole cab and the whole caption always show. On a phone, so do all of the bu
 
 In a high-contrast theme, dark or light, the riders' choices are dark on cream and never faded, with a line through one that's struck and a ring round a rider's own seat. A hinted button has a border, and a star that isn't earned is hollow.
 
+## Known limits
+
+- A change of cab can drop riders and choices, and the editor has no undo. Only Cancel brings them back, at the cost of the whole draft.
+- The best scores are saved together, so one damaged score loses them all.
+- Saving an edit of a gig that another tab has replaced adds a separate gig.
+- Escape in a row's open list of starts still makes the trade.
+- A second Enter on the last door's button skips the result. The score is kept.
+- The notice of an unsaved score covers a phone's buttons until it's dismissed.
+- A bag that's listed above its holder is drawn partly behind them. That can't happen in the twelve.
+- A title of only a zero-width space is accepted.
+
 ## What's proved
 
 These hold for any cab, any riders and any moves, as long as the code doesn't panic and no coordinate overflows. Every move, preview and hint goes through the same proved function, `attempt`. What the page shows, and nearly all that it keeps in the browser, are only tested, as the next section says.
