@@ -1,10 +1,12 @@
 import test_tabs { BoundingBox, BrowserTab, css, open_blank_tab, open_tab }
 import ./booking/puzzle { Booking }
 import ./booking/samples { fullest, side_door }
-import ./helpers {
-  book_from, choose, follow, link_to, open_set_list, shows_every_rider, click_through, is_inside,
-  open_gig, shows_whole_caption, window_heights, window_widths,
+import ./helpers/booked_gigs { choose, follow, link_to, open_set_list }
+import ./helpers/editing { book_from }
+import ./helpers/layout {
+  is_inside, shows_every_rider, shows_whole_caption, window_heights, window_widths,
 }
+import ./helpers/playing { click_through, open_gig }
 
 with test_tabs
 

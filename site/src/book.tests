@@ -4,10 +4,9 @@ import random
 import test_tabs { BrowserTab, css, open_tab }
 import ./booking/link { id_for }
 import ./booking/samples { side_door }
-import ./helpers {
-  choose, click_through, delete, follow, link_to, open_gig, open_set_list, reload, save, standing,
-  your_gigs,
-}
+import ./helpers/booked_gigs { choose, delete, follow, link_to, open_set_list, reload, your_gigs }
+import ./helpers/editing { save_draft }
+import ./helpers/playing { click_through, open_gig, standing }
 
 with test_tabs
 
@@ -120,12 +119,12 @@ fn take_step(tab: BrowserTab, step: Step, plain: PlainBrowser, which: Int) {
     :rename(row, title) => {
       choose(tab, row + 1, "Edit")
       tab.type("Title", title)
-      save(tab)
+      save_draft(tab)
     }
     :move_bass(row) => {
       choose(tab, row + 1, "Edit")
       tab.click(if plain.gigs[row].puzzle == 0 { "Move the bass down" } else { "Move the bass up" })
-      save(tab)
+      save_draft(tab)
     }
     :delete(row) => delete(tab, row + 1)
     :play => {
@@ -260,7 +259,7 @@ test "however storage fills, a gig stays saved until it's deleted or its replace
       tab.type("Title", title)
       for _ in puzzle..next { tab.click("Move the bass right") }
       for _ in next..puzzle { tab.click("Move the bass left") }
-      save(tab)
+      save_draft(tab)
       plain.admit(which, next, title, puzzle)
     }
 

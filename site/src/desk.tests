@@ -1,9 +1,8 @@
 import test_tabs { BrowserTab, css, open_blank_tab, open_tab, role, wait }
 import ./booking/samples { copy_of, side_door, spot }
-import ./helpers {
-  await_pars, billing, book_from, click_through, follow, link_to, notices, open_gig, reload, save,
-  standing,
-}
+import ./helpers/booked_gigs { await_pars, follow, link_to, notices, reload }
+import ./helpers/editing { book_from, save_draft }
+import ./helpers/playing { billing, click_through, open_gig, standing }
 
 with test_tabs
 
@@ -140,7 +139,7 @@ test "opening a link leaves what was said of anything else" {
   tab = open_tab("/")
   for _ in 0..2 {
     book_from(tab, 1)
-    save(tab)
+    save_draft(tab)
   }
 
   follow(tab, link_to(side_door()))

@@ -1,9 +1,8 @@
 import test_tabs { BrowserTab, css, open_tab }
 import ./booking/samples { copy_of, side_door }
-import ./helpers {
-  billing, book_from, choose, click_through, delete, follow, link_to, notices, par_shown, reload,
-  remarks, set_choices, your_gigs,
-}
+import ./helpers/booked_gigs { choose, delete, follow, link_to, notices, reload, your_gigs }
+import ./helpers/editing { book_from, par_shown, remarks, save_draft, set_choices }
+import ./helpers/playing { billing, click_through }
 
 with test_tabs
 
@@ -24,7 +23,7 @@ test "a new title keeps a gig's best and moves, and any other change starts it w
   choose(tab, 1, "Edit")
   tab.type("Title", "Stage Door")
   expect remarks(tab) == []
-  helpers.save(tab)
+  save_draft(tab)
   expect billing(tab) == "Stage Door: 2 of 5" and notices(tab) == []
   expect your_gigs(tab) == ["Stage Door, Best 5 · Par 5, 2 moves in"]
 
@@ -37,7 +36,7 @@ test "a new title keeps a gig's best and moves, and any other change starts it w
   tab.click("Move the bass down")
   reload(tab)
   expect remarks(tab) == [warning] and par_shown(tab) == "Par 6"
-  helpers.save(tab)
+  save_draft(tab)
   expect billing(tab) == "Stage Door: 0 of 6" and your_gigs(tab) == ["Stage Door, Par 6"]
   click_through(tab, "N<ENN1")
   expect tab.texts(css(".score")) == ["6 moves, with a par of 6."]
@@ -45,7 +44,7 @@ test "a new title keeps a gig's best and moves, and any other change starts it w
   // Changing it back doesn't bring back what it had.
   choose(tab, 1, "Edit")
   tab.click("Move the bass up")
-  helpers.save(tab)
+  save_draft(tab)
   expect your_gigs(tab) == ["Stage Door, Par 5"]
 }
 
@@ -58,7 +57,7 @@ test "a change that's taken back before saving costs nothing, and nor does one t
   } else {
     tab.click("Move the bass up")
     expect remarks(tab) == []
-    helpers.save(tab)
+    save_draft(tab)
   }
 
   expect your_gigs(tab) == ["Side Door, Best 5 · Par 5, 2 moves in"]
@@ -70,7 +69,7 @@ test "an edited gig keeps its place in the list, and one edited into a double ch
   choose(tab, 1, "Edit")
   set_choices(tab, :cleo, ["D", "A"])
   tab.type("Window", "Far side, by seat A")
-  helpers.save(tab)
+  save_draft(tab)
   expect notices(tab) == ["You already have this gig, as “Sound Check”."]
   expect billing(tab) == "Sound Check: 0 of 6"
   tab.click("Dismiss")
@@ -78,7 +77,7 @@ test "an edited gig keeps its place in the list, and one edited into a double ch
 
   choose(tab, 1, "Edit")
   tab.click("Move the bass down")
-  helpers.save(tab)
+  save_draft(tab)
   expect your_gigs(tab) == ["Side Door, Par 6", "Sound Check, Par 6"]
 }
 
@@ -87,7 +86,7 @@ test "if storage is full, the gig that an edit was to replace isn't lost" {
   choose(tab, 1, "Edit")
   tab.click("Move the bass down")
   tab.set_storage_full(true)
-  helpers.save(tab)
+  save_draft(tab)
   expect billing(tab) == "Side Door: 0 of 6"
   expect tab.texts(css(".unsaved")) == ["Storage is full, so this gig isn't saved."]
   reload(tab)
@@ -99,14 +98,14 @@ fn with_unsaved_title() -> BrowserTab {
   tab = open_tab("/")
   book_from(tab, 1)
   tab.type("Title", "Mine")
-  helpers.save(tab)
+  save_draft(tab)
   click_through(tab, "E>NNN1")
   choose(tab, 1, "Play")
   click_through(tab, "E>")
   tab.set_storage_full(true)
   choose(tab, 1, "Edit")
   tab.type("Title", "Mine, renamed")
-  helpers.save(tab)
+  save_draft(tab)
   tab
 }
 
@@ -115,7 +114,7 @@ test "a saved gig outlasts a new title and then a new puzzle, if neither could b
   choose(tab, 1, "Edit")
   tab.click("Move the bass down")
   expect par_shown(tab) == "Par 7"
-  helpers.save(tab)
+  save_draft(tab)
   expect tab.texts(css(".unsaved")) == ["Storage is full, so this gig isn't saved."]
   reload(tab)
   expect your_gigs(tab) == ["Mine, Best 6 · Par 6, 2 moves in"]
@@ -134,7 +133,7 @@ test "an edit of a gig that another tab has deleted books it again" {
   choose(first, 1, "Edit")
   reload(second)
   delete(second, 1)
-  helpers.save(first)
+  save_draft(first)
   expect billing(first) == "Side Door: 0 of 5" and your_gigs(second) == ["Side Door, Par 5"]
 }
 
@@ -147,7 +146,7 @@ test "two tabs keep each other's gigs, and a finish of a replaced gig isn't the 
   second.click("Remove Cake")
   first.type("Window", "In the door")
   first.type("Title", "Side Door")
-  for tab in [first, second] { helpers.save(tab) }
+  for tab in [first, second] { save_draft(tab) }
   for tab in [first, second] {
     reload(tab)
     expect your_gigs(tab) == ["Side Door, Par 5", "'Round Midnight, Par 7"]
@@ -158,7 +157,7 @@ test "two tabs keep each other's gigs, and a finish of a replaced gig isn't the 
   bass = second.attribute(css(".bass"), "style")
   choose(first, 1, "Edit")
   first.click("Move the bass down")
-  helpers.save(first)
+  save_draft(first)
   expect billing(second) == "Side Door: 4 of 5" and second.attribute(css(".bass"), "style") == bass
   click_through(second, "1")
   expect second.texts(css(".score")) == ["5 moves, with a par of 5."]

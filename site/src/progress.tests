@@ -1,6 +1,6 @@
 import random
 import test_tabs { BrowserTab, css, open_blank_tab, open_tab, role }
-import ./helpers { click_through, gigs_under_way, moves_of, open_gig, place_of, standing }
+import ./helpers/playing { click_through, gigs_under_way, moves_of, open_gig, place_of, standing }
 import ./rules/model { World }
 
 with test_tabs

@@ -1,5 +1,5 @@
 import test_tabs { BrowserTab, becomes_true, css, open_tab, wait }
-import ./helpers { click_through, open_gig, place_of, standing }
+import ./helpers/playing { click_through, open_gig, place_of, standing }
 
 with test_tabs
 

@@ -1,5 +1,5 @@
 import ./gigs { gigs }
-import ./helpers { moves_of }
+import ./helpers/playing { moves_of }
 import ./rules/game { Game }
 
 expect Note { voice: :bass, pitch: 45 }.frequency() == 110.0

@@ -1,5 +1,5 @@
 import ./gigs { gigs }
-import ./helpers { moves_of }
+import ./helpers/playing { moves_of }
 import ./rules/game { Game }
 
 // What's said about the last move of a route.

@@ -2,10 +2,9 @@ import test_tabs { BrowserTab, css, open_tab, wait }
 import ../booking/link { code_for }
 import ../booking/samples { copy_of, side_door }
 import ../gigs { gigs }
-import ../helpers {
-  await_pars, billing, book_from, click_through, follow, link_to, notices, open_gig, par_shown,
-  reload, remarks, standing, your_gigs,
-}
+import ../helpers/booked_gigs { await_pars, follow, link_to, notices, reload, your_gigs }
+import ../helpers/editing { book_from, par_shown, remarks }
+import ../helpers/playing { billing, click_through, open_gig, standing }
 
 with test_tabs
 

@@ -2,10 +2,9 @@ import random
 import test_tabs { BrowserTab, becomes_true, css, open_blank_tab, open_tab, role, wait }
 import ../booking/link { code_for }
 import ../booking/samples { copy_of, pick, spot }
-import ../helpers {
-  await_pars, billing, book_from, click_through, follow, lineup, open_gig, open_set_list, par_shown,
-  place_of, reload, remarks, set_choices, your_gigs, choose, starts,
-}
+import ../helpers/booked_gigs { choose, follow, open_set_list, reload, your_gigs }
+import ../helpers/editing { book_from, lineup, par_shown, remarks, set_choices, starts }
+import ../helpers/playing { billing, click_through, open_gig, place_of }
 
 with test_tabs
 

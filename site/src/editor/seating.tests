@@ -5,10 +5,9 @@ import ../booking/link { code_for }
 import ../booking/par { rate }
 import ../booking/puzzle { Booking }
 import ../booking/samples { copy_of, fullest, pick }
-import ../helpers {
-  await_pars, book_from, choose, click_through, lineup, par_shown, place_of, reload, remarks, save,
-  standing, starts, your_gigs,
-}
+import ../helpers/booked_gigs { await_pars, choose, reload, your_gigs }
+import ../helpers/editing { book_from, lineup, par_shown, remarks, save_draft, starts }
+import ../helpers/playing { click_through, place_of, standing }
 import ../words { start_name }
 
 with test_tabs
@@ -71,7 +70,7 @@ test "only the drop changes the draft, and an edited gig warns until the trade i
   tab.pointer_up()
   expect starts(tab) == "H A C E G D B F" and par_shown(tab) == "Par 8"
   expect marked(tab) is none and rider_at(tab, :cleo) == (200, 200)
-  save(tab)
+  save_draft(tab)
   click_through(tab, "NWWW<NN1")
   expect tab.count(css(".result .earned")) == 3
 
@@ -84,7 +83,7 @@ test "only the drop changes the draft, and an edited gig warns until the trade i
   ]
   drag(tab, (200, 200), (0, 200))
   expect par_shown(tab) == "Par 8" and remarks(tab) == ["The cake and Cleo traded places."]
-  save(tab)
+  save_draft(tab)
   expect your_gigs(tab) is [gig] and gig.ends_with(", Best 8 · Par 8")
 }
 
@@ -125,7 +124,7 @@ test "a finger drags the cake to the floor by A, and doesn't scroll the page" {
   tab.finger_up()
   expect tab.bounding_boxes(landmarks) == before
   expect lineup(tab)[7] == "Cake: Floor by A: Otis" and par_shown(tab) == "Par 16"
-  save(tab)
+  save_draft(tab)
   click_through(tab, "NNE><W<NESSENN12")
   expect tab.texts(css(".score")) == ["16 moves, with a par of 16."]
 }
@@ -137,7 +136,7 @@ test "on a phone, the picture stays where it is while a drop's par is worked out
   tab.visit("/")
   book_from(tab, 1)
   if each("Book", "Edit") == "Edit" {
-    save(tab)
+    save_draft(tab)
     choose(tab, 1, "Edit")
   }
 

@@ -1,5 +1,5 @@
 import test_tabs { BrowserTab, css, open_tab }
-import ../helpers { book_from, par_shown, remarks }
+import ../helpers/editing { book_from, par_shown, remarks }
 
 with test_tabs
 

@@ -1,8 +1,7 @@
 import test_tabs { BrowserTab, becomes_true, css, open_tab }
 import ../gigs { gigs }
-import ../helpers {
-  button_for, click_through, moves_of, open_gig, shows_whole_caption, window_heights, window_widths,
-}
+import ../helpers/layout { shows_whole_caption, window_heights, window_widths }
+import ../helpers/playing { button_for, click_through, moves_of, open_gig }
 import ../rules/level { Position }
 import ../rules/moves { Trial, attempt }
 

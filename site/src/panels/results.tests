@@ -1,5 +1,5 @@
 import test_tabs { css, open_blank_tab, open_tab }
-import ../helpers { click_through, gigs_under_way, open_gig, place_of, standing }
+import ../helpers/playing { click_through, gigs_under_way, open_gig, place_of, standing }
 
 with test_tabs
 

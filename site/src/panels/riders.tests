@@ -1,6 +1,8 @@
 import test_tabs { BrowserTab, css, open_tab }
 import ../gigs { gigs }
-import ../helpers { click_through, expected_marks, open_gig, read_marks, shows_every_rider, who_is }
+import ../helpers/layout { shows_every_rider }
+import ../helpers/marks { expected_marks, read_marks, who_is }
+import ../helpers/playing { click_through, open_gig }
 
 with test_tabs
 

@@ -1,6 +1,6 @@
 import random
 import ../gigs { gigs }
-import ../helpers { moves_of }
+import ../helpers/playing { moves_of }
 
 fn played(level: Level, route: Str) -> Game {
   var game = Game(level)

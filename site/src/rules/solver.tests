@@ -1,6 +1,6 @@
 import random
 import ../gigs { gigs }
-import ../helpers { moves_of }
+import ../helpers/playing { moves_of }
 import ./model { World }
 
 test "the model, searching backward, finds each gig's par" {

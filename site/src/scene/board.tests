@@ -1,6 +1,7 @@
 import test_tabs { BrowserTab, css, open_tab, wait }
 import ../gigs { gigs }
-import ../helpers { click_through, is_inside, open_gig }
+import ../helpers/layout { is_inside }
+import ../helpers/playing { click_through, open_gig }
 
 with test_tabs
 

@@ -1,5 +1,5 @@
 import test_tabs { BrowserTab, css, open_tab, wait }
-import ../helpers { click_through }
+import ../helpers/playing { click_through }
 
 with test_tabs
 

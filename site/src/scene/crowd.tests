@@ -1,6 +1,7 @@
 import test_tabs { BoundingBox, BrowserTab, css, open_tab, wait }
 import ../gigs { gigs }
-import ../helpers { click_through, expected_marks, open_gig, read_marks, who_is }
+import ../helpers/marks { expected_marks, read_marks, who_is }
+import ../helpers/playing { click_through, open_gig }
 import ../rules/cast { Who }
 import ../rules/grid { Cell }
 

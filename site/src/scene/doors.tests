@@ -1,7 +1,7 @@
 import random
 import test_tabs { BoundingBox, BrowserTab, css, open_blank_tab }
 import ../gigs { gigs }
-import ../helpers { click_through, open_gig }
+import ../helpers/playing { click_through, open_gig }
 import ../rules/bass { Bass }
 import ../rules/game { Game }
 import ../rules/level { Level }
