@@ -1,12 +1,13 @@
-import test_tabs { BoundingBox, BrowserTab, css, open_blank_tab, open_tab }
+import test_tabs { BoundingBox, BrowserTab, css, open_tab }
 import ./booking/puzzle { Booking }
 import ./booking/samples { fullest, side_door }
-import ./helpers/booked_gigs { choose, follow, link_to, open_set_list }
+import ./helpers/booked_gigs { await_pars, choose, follow, link_to, open_set_list }
 import ./helpers/editing { book_from }
 import ./helpers/layout {
   is_inside, shows_every_rider, shows_whole_caption, window_heights, window_widths,
 }
 import ./helpers/playing { click_through, open_gig }
+import ./helpers/pointing { Hand, open_tab_for }
 
 with test_tabs
 
@@ -161,9 +162,7 @@ fn is_playable(tab: BrowserTab, width: Int, height: Int) -> Bool {
 
 test "on a phone the cab, a long caption and every button are in view, and the cab isn't shrunk" {
   // Buttons are taller on a touch screen.
-  tab = open_blank_tab()
-  if each(true, false) { tab.add_touch_screen() }
-  tab.visit("/")
+  tab = open_tab_for(each(Hand.finger, Hand.mouse))
   tab.resize(375, 667)
   open_gig(tab, 12)
   for key in ["up", "up", "q"] { tab.press(key) }
@@ -180,9 +179,7 @@ test "on a phone the cab, a long caption and every button are in view, and the c
 
 test "every gig can be played on a phone without scrolling, either way up" {
   set_time_limit(120s)
-  tab = open_blank_tab()
-  if each(true, false) { tab.add_touch_screen() }
-  tab.visit("/")
+  tab = open_tab_for(each(Hand.finger, Hand.mouse))
   var unplayable = List<Text>()
   for number in 1..=gigs.size {
     open_gig(tab, number)
@@ -213,9 +210,8 @@ test "at 1366 by 620 all eleven riders of the fullest gig show, even under a war
 
 test "the fullest gig can be played, listed and edited on a phone, either way up" {
   set_time_limit(120s)
-  tab = open_blank_tab()
-  tab.add_touch_screen()
-  follow(tab, link_to_fullest("W"))
+  tab = open_tab_for(:finger, address: link_to_fullest("W"))
+  await_pars()
   for (width, height) in [(375, 667), (320, 568), (667, 375)] {
     tab.resize(width, height)
     expect (width, is_playable(tab, width, height)) == (width, true)

@@ -5,6 +5,7 @@ import ../booking/samples { copy_of, pick, spot }
 import ../helpers/booked_gigs { choose, follow, open_set_list, reload, your_gigs }
 import ../helpers/editing { book_from, lineup, par_shown, remarks, set_choices, starts }
 import ../helpers/playing { billing, click_through, open_gig, place_of }
+import ../helpers/pointing { drag }
 
 with test_tabs
 
@@ -171,9 +172,7 @@ test "arrow keys that walk through a row's starts leave everyone on the way wher
   expect starts(tab) == "B F C E G D A H"
 
   // So does a finger's drag, which leaves the focus where it is.
-  tab.finger_down(css(".board"), 100.0, 200.0)
-  tab.finger_move(css(".board"), 200.0, 200.0)
-  tab.finger_up()
+  drag(tab, [(100, 200), (200, 200)], hand: :finger)
   tab.press("down")
   expect starts(tab) == "C F B E H D A G"
 }
@@ -212,11 +211,7 @@ test "a trade stays settled though the change that settled it is taken back" {
   tab = open_tab("/")
   book_from(tab, 11)
   tab.press_in("Cleo's start", "up")
-  for (from, to) in [(0.0, 100.0), (100.0, 0.0)] {
-    tab.finger_down(css(".board"), from, 0.0)
-    tab.finger_move(css(".board"), to, 0.0)
-    tab.finger_up()
-  }
+  for (from, to) in [(0.0, 100.0), (100.0, 0.0)] { drag(tab, [(from, 0), (to, 0)], hand: :finger) }
 
   expect starts(tab) == "E A C F G D B H"
   tab.press("up")
@@ -234,9 +229,7 @@ fn settle(tab: BrowserTab, way: Int) {
       for key in ["space", "escape"] { tab.press(key) }
     }
     else => for (from, to) in [(0.0, 100.0), (100.0, 0.0)] {
-      tab.finger_down(css(".board"), from, 0.0)
-      tab.finger_move(css(".board"), to, 0.0)
-      tab.finger_up()
+      drag(tab, [(from, 0), (to, 0)], hand: :finger)
     }
   }
 }

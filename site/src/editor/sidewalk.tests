@@ -1,5 +1,6 @@
 import test_tabs { BrowserTab, css, open_tab }
 import ../helpers/editing { book_from, par_shown, remarks }
+import ../helpers/pointing { drag, move_to }
 
 with test_tabs
 
@@ -45,19 +46,13 @@ test "what's in the way of a door or of each other is named, and has no par" {
 test "the bass and the furniture can be dragged, by a mouse or a finger" {
   tab = open_tab("/")
   book_from(tab, 1)
-  board = css(".board")
 
   // This takes the bass by its neck.
-  tab.point_at(board, -200.0, 300.0)
-  tab.pointer_down()
-  tab.point_at(board, 90.0, 420.0)
-  tab.pointer_up()
-  tab.point_at(board, 300.0, 390.0)
+  drag(tab, [(-200, 300), (90, 420)])
+  move_to(tab, (300, 390))
   expect placed(tab) == "translate(200 400) rotate(270), translate(300 208)"
 
   tab.resize(375, 667)
-  tab.finger_down(board, 300.0, 200.0)
-  tab.finger_move(board, -110.0, 0.0)
-  tab.finger_up()
+  drag(tab, [(300, 200), (-110, 0)], hand: :finger)
   expect placed(tab) == "translate(200 400) rotate(270), translate(-100 208)"
 }

@@ -7,7 +7,7 @@ with test_tabs
 
 // Where the middle of something is drawn, in half squares from the middle of seat A. An edge
 // between two squares has one odd coordinate.
-fn drawn_at(tab: BrowserTab, selector: Str) -> (Int, Int) {
+fn in_half_squares(tab: BrowserTab, selector: Str) -> (Int, Int) {
   wait(2s)
   seat = tab.bounding_boxes(css(".cushion"))[0]
   box = tab.bounding_box(css(selector))
@@ -20,17 +20,17 @@ fn drawn_at(tab: BrowserTab, selector: Str) -> (Int, Int) {
 test "the window, the doors and the seatbacks are drawn on the edges where the rules have them" {
   tab = open_tab("/")
   open_gig(tab, 7)
-  expect drawn_at(tab, ".window") == (2, -1)
+  expect in_half_squares(tab, ".window") == (2, -1)
 
   // The wagon's window is in its tailgate, which is hinged on the far side.
   open_gig(tab, 6)
-  expect drawn_at(tab, ".window") == (-2, 1)
+  expect in_half_squares(tab, ".window") == (-2, 1)
   click_through(tab, "1")
-  expect drawn_at(tab, ".window") == (-1, 2) and drawn_at(tab, ".door.open") == (3, 6)
+  expect in_half_squares(tab, ".window") == (-1, 2) and in_half_squares(tab, ".door.open") == (3, 6)
 
   // The van's one folding seat is G.
   open_gig(tab, 10)
-  expect drawn_at(tab, ".seatback.folds") == (1, 4)
+  expect in_half_squares(tab, ".seatback.folds") == (1, 4)
 }
 
 test "a bag shows whose laps it wants, and then travels with its holder" {
@@ -38,11 +38,13 @@ test "a bag shows whose laps it wants, and then travels with its holder" {
   open_gig(tab, 3)
   expect tab.count(css(".rider.who-snare .tag .who-cleo + .who-otis")) == 1
   click_through(tab, "NE>N")
-  expect drawn_at(tab, ".rider.who-cleo") == (0, 0) and drawn_at(tab, ".rider.who-snare") == (1, 0)
+  expect in_half_squares(tab, ".rider.who-cleo") == (0, 0)
+    and in_half_squares(tab, ".rider.who-snare") == (1, 0)
   click_through(tab, "N")
   expect tab.texts(css(".name small")) == ["seat D", "seat E", "seat B", "Cleo's lap"]
-  expect drawn_at(tab, ".rider.who-cleo") == (2, 2) and drawn_at(tab, ".rider.who-snare") == (3, 2)
-  expect drawn_at(tab, ".driver") == (4, 0)
+  expect in_half_squares(tab, ".rider.who-cleo") == (2, 2)
+    and in_half_squares(tab, ".rider.who-snare") == (3, 2)
+  expect in_half_squares(tab, ".driver") == (4, 0)
 }
 
 test "a bag's arrow points to where its holder will be, and not to where they are" {
@@ -52,7 +54,7 @@ test "a bag's arrow points to where its holder will be, and not to where they ar
   tab.hover("Slide up")
 
   // Cleo is in B, and is about to take the snare's own seat.
-  expect drawn_at(tab, ".arrow.who-snare .head").0 == 0
+  expect in_half_squares(tab, ".arrow.who-snare .head").0 == 0
 }
 
 test "a neck that's poked in at the window isn't drawn through the open sliding door" {

@@ -1,15 +1,10 @@
 import test_tabs { BrowserTab, css, open_tab, wait }
 import ../helpers/playing { click_through }
+import ../helpers/pointing { drag, hold, let_go, move_to }
 
 with test_tabs
 
 // In the first gig the bass starts with its middle at (-100, 300), and its neck to the left.
-const board = css(".board")
-
-fn press_at(tab: BrowserTab, x: F64, y: F64) {
-  tab.point_at(board, x, y)
-  tab.pointer_down()
-}
 
 fn moves(tab: BrowserTab) -> Text { tab.texts(css(".meter dd"))[0] }
 
@@ -19,73 +14,60 @@ fn is_drawn_at(tab: BrowserTab, pose: Str) -> Bool {
 
 test "one drag of the body makes a move for each square, rounding the last" {
   tab = open_tab("/")
-  press_at(tab, -60.0, 300.0)
-  tab.point_at(board, 110.0, 310.0)
+  hold(tab, [(-60, 300), (110, 310)])
   expect moves(tab) == "1" and tab.is_visible("Preview")
-  tab.pointer_up()
+  let_go(tab)
   expect moves(tab) == "2" and is_drawn_at(tab, "translate(100px, 300px) rotate(270deg)")
 }
 
 test "a short drag previews the move, and letting go puts the bass back" {
   tab = open_tab("/")
-  press_at(tab, -60.0, 300.0)
-  tab.point_at(board, -30.0, 300.0)
+  hold(tab, [(-60, 300), (-30, 300)])
   expect tab.texts(css(".caption > *")) == ["Preview", "You slide right."]
-  tab.pointer_up()
+  let_go(tab)
   expect moves(tab) == "0" and not tab.is_visible("Preview")
   expect is_drawn_at(tab, "translate(-100px, 300px) rotate(270deg)")
 }
 
 test "the neck pivots the bass when it's swung, and slides it when it's pushed" {
   tab = open_tab("/")
-  press_at(tab, -210.0, 300.0)
-  tab.point_at(board, -105.0, 302.0)
-  tab.pointer_up()
+  drag(tab, [(-210, 300), (-105, 302)])
   expect is_drawn_at(tab, "translate(0px, 300px) rotate(270deg)")
 
-  press_at(tab, -110.0, 300.0)
-  tab.point_at(board, -105.0, 270.0)
-  tab.point_at(board, -30.0, 195.0)
-  tab.pointer_up()
+  drag(tab, [(-110, 300), (-105, 270), (-30, 195)])
   expect moves(tab) == "2" and is_drawn_at(tab, "translate(0px, 300px) rotate(360deg)")
 }
 
 test "a drag stops at an obstacle, however far the pointer goes" {
   tab = open_tab("/")
-  press_at(tab, -60.0, 300.0)
-  tab.point_at(board, -60.0, 50.0)
-  tab.pointer_up()
+  drag(tab, [(-60, 300), (-60, 50)])
   expect tab.texts(css(".caption > *")) == ["Canceled", "Clunk. The side of the cab is in the way."]
   expect moves(tab) == "1" and is_drawn_at(tab, "translate(-100px, 200px) rotate(270deg)")
 }
 
 test "a second finger neither moves the bass nor lets go of it" {
   tab = open_tab("/")
-  tab.finger_down(board, -60.0, 300.0)
-  tab.finger_down(board, -200.0, 300.0, finger: 2)
-  tab.finger_move(board, -200.0, 420.0, finger: 2)
-  tab.finger_up(finger: 2)
+  hold(tab, [(-60, 300)], hand: :finger)
+  drag(tab, [(-200, 300), (-200, 420)], hand: :second_finger)
   expect moves(tab) == "0"
-  tab.finger_move(board, 20.0, 300.0)
-  tab.finger_up()
+  move_to(tab, (20, 300), hand: :finger)
+  let_go(tab, hand: :finger)
   expect moves(tab) == "1" and is_drawn_at(tab, "translate(0px, 300px) rotate(270deg)")
 }
 
 test "a drag is dropped if Undo moves the bass from under it" {
   tab = open_tab("/")
   tab.press("right")
-  press_at(tab, 40.0, 300.0)
-  tab.point_at(board, 120.0, 300.0)
+  hold(tab, [(40, 300), (120, 300)])
   tab.press("z")
-  tab.point_at(board, 260.0, 300.0)
-  tab.pointer_up()
+  move_to(tab, (260, 300))
+  let_go(tab)
   expect moves(tab) == "0" and is_drawn_at(tab, "translate(-100px, 300px) rotate(270deg)")
 }
 
 test "a touch that's interrupted makes no move" {
   tab = open_tab("/")
-  tab.finger_down(board, -60.0, 300.0)
-  tab.finger_move(board, 20.0, 300.0)
+  hold(tab, [(-60, 300), (20, 300)], hand: :finger)
   tab.cancel_touch()
   expect moves(tab) == "0" and is_drawn_at(tab, "translate(-100px, 300px) rotate(270deg)")
 }
@@ -95,12 +77,7 @@ test "swinging the neck on round an obstacle doesn't pivot the bass the other wa
   tab.press("right")
 
   // The open door stops a counterclockwise pivot, and nothing stops a clockwise one.
-  press_at(tab, -110.0, 300.0)
-  for (x, y) in [(-105.0, 330.0), (0.0, 410.0), (110.0, 310.0), (108.0, 280.0)] {
-    tab.point_at(board, x, y)
-  }
-
-  tab.pointer_up()
+  drag(tab, [(-110, 300), (-105, 330), (0, 410), (110, 310), (108, 280)])
   expect moves(tab) == "1" and is_drawn_at(tab, "translate(0px, 300px) rotate(270deg)")
 }
 
@@ -119,13 +96,13 @@ test "a swing of any size does what its button would, once for each quarter turn
 
     // The middle of the bass is now at (0, 300).
     wait(1s)
-    press_at(dragged, -110.0, 300.0)
+    hold(dragged, [(-110, 300)])
     for so_far in 40..=degrees by 40 {
       angle = (sign * F64(so_far)).to_radians()
-      dragged.point_at(board, -110.0 * angle.cos(), 300.0 - 110.0 * angle.sin())
+      move_to(dragged, (-110.0 * angle.cos(), 300.0 - 110.0 * angle.sin()))
     }
 
-    dragged.pointer_up()
+    let_go(dragged)
     click_through(clicked, button.repeat((degrees + 45) / 90))
     pose = clicked.attribute(css(".bass"), "style")
     expect (moves(dragged), dragged.attribute(css(".bass"), "style")) == (moves(clicked), pose)
@@ -134,12 +111,11 @@ test "a swing of any size does what its button would, once for each quarter turn
 
 test "a drag that was dropped doesn't come back when the game returns to where it was" {
   tab = open_tab("/")
-  press_at(tab, -60.0, 300.0)
-  tab.point_at(board, 10.0, 300.0)
+  hold(tab, [(-60, 300), (10, 300)])
   tab.press("1")
-  tab.point_at(board, -60.0, 300.0)
+  move_to(tab, (-60, 300))
   tab.press("z")
-  tab.pointer_up()
+  let_go(tab)
   expect moves(tab) == "0" and is_drawn_at(tab, "translate(-100px, 300px) rotate(270deg)")
 }
 
@@ -150,12 +126,11 @@ test "once a key has played, undone or restarted, the rest of a drag does nothin
     for drags_on in [false, true] {
       tab.press("shift+r")
       wait(1s)
-      press_at(tab, -60.0, 300.0)
-      tab.point_at(board, 10.0, 300.0)
+      hold(tab, [(-60, 300), (10, 300)])
       for key in keys.words() { tab.press(key) }
       made = moves(tab)
-      if drags_on { tab.point_at(board, 160.0, 300.0) }
-      tab.pointer_up()
+      if drags_on { move_to(tab, (160, 300)) }
+      let_go(tab)
       expect (keys, moves(tab)) == (keys, made)
     }
   }

@@ -1,7 +1,8 @@
 import random
-import test_tabs { BoundingBox, BrowserTab, css, open_blank_tab }
+import test_tabs { BoundingBox, BrowserTab, css }
 import ../gigs { gigs }
 import ../helpers/playing { click_through, open_gig }
+import ../helpers/pointing { Hand, Spot, click_at, drag, open_tab_for }
 import ../rules/bass { Bass }
 import ../rules/game { Game }
 import ../rules/level { Level }
@@ -12,34 +13,11 @@ import ./geometry { Point, cell_at, center, frame }
 
 with test_tabs
 
-const board = css(".board")
-
-fn open_on(is_phone: Bool, gig: Int) -> BrowserTab {
-  tab = open_blank_tab()
-  if is_phone {
-    tab.add_touch_screen()
-    tab.resize(390, 760)
-  }
-
-  tab.visit("/")
-  open_gig(tab, gig)
+// A finger is tried on a phone's screen.
+fn open_gig_for(hand: Hand, number: Int) -> BrowserTab {
+  tab = open_tab_for(hand, size: if hand is :finger { (390, 760) } else { none })
+  open_gig(tab, number)
   tab
-}
-
-// Clicks or taps the first point, or drags through them all.
-fn touch(tab: BrowserTab, is_phone: Bool, points: [(F64, F64)]) {
-  for index, (x, y) in points {
-    match (is_phone, index) {
-      (true, 0) => tab.finger_down(board, x, y)
-      (true, _) => tab.finger_move(board, x, y)
-      else => {
-        tab.point_at(board, x, y)
-        if index == 0 { tab.pointer_down() }
-      }
-    }
-  }
-
-  if is_phone { tab.finger_up() } else { tab.pointer_up() }
 }
 
 // The meter, and each door, as in "7: open shut".
@@ -50,57 +28,57 @@ fn state(tab: BrowserTab) -> Text {
 }
 
 // The middle of the bass is at (100, 200), and its neck is out of the back door.
-fn with_neck_out(is_phone: Bool) -> BrowserTab {
-  tab = open_on(is_phone, 4)
+fn with_neck_out(hand: Hand) -> BrowserTab {
+  tab = open_gig_for(hand, 4)
   click_through(tab, "WWW<ENN")
   tab
 }
 
 test "a door beside the neck, or shut over it, swings when it's clicked or tapped" {
   set_time_limit(120s)
-  is_phone = each(false, true)
-  tab = with_neck_out(is_phone)
-  touch(tab, is_phone, [(145.0, 305.0)])
+  hand = each(Hand.mouse, Hand.finger)
+  tab = with_neck_out(hand)
+  click_at(tab, (145, 305), hand: hand)
   expect state(tab) == "8: shut open"
   for x in [70.0, 130.0] {
-    touch(tab, is_phone, [(x, 259.0)])
+    click_at(tab, (x, 259), hand: hand)
     expect state(tab) == "9: open open"
     tab.click("Undo")
   }
 
-  touch(tab, is_phone, [(250.0, 305.0)])
+  click_at(tab, (250, 305), hand: hand)
   expect state(tab) == "9: shut shut" and tab.count(css(".result .earned")) == 3
 }
 
 test "the bass is dragged by any part of its squares, even where a door shows there" {
   set_time_limit(120s)
-  is_phone = each(false, true)
-  tab = with_neck_out(is_phone)
+  hand = each(Hand.mouse, Hand.finger)
+  tab = with_neck_out(hand)
   for (x, y) in [(100.0, 341.0), (130.0, 320.0), (145.0, 305.0)] {
-    touch(tab, is_phone, [(x, y), (x, y + 100.0)])
+    drag(tab, [(x, y), (x, y + 100.0)], hand: hand)
     expect state(tab) == "8: open open"
     expect tab.attribute(css(".bass"), "style")
       == "transform: translate(100px, 300px) rotate(180deg);"
     tab.click("Undo")
 
     // This one is only a preview.
-    touch(tab, is_phone, [(x, y), (x, y + 30.0), (x, y)])
+    drag(tab, [(x, y), (x, y + 30.0), (x, y)], hand: hand)
     expect state(tab) == "7: open open"
   }
 }
 
 test "a click on the neck doesn't swing the door that it hides" {
-  is_phone = each(false, true)
-  tab = with_neck_out(is_phone)
+  hand = each(Hand.mouse, Hand.finger)
+  tab = with_neck_out(hand)
   click_through(tab, "1")
-  touch(tab, is_phone, [(100.0, 259.0)])
+  click_at(tab, (100, 259), hand: hand)
   expect state(tab) == "8: shut open"
 }
 
 test "an open door takes a click by its hinge, though the next door is shut beside it" {
-  tab = open_on(false, 4)
+  tab = open_gig_for(:mouse, 4)
   click_through(tab, "2")
-  touch(tab, false, [(156.0, 276.0)])
+  click_at(tab, (156, 276))
   expect state(tab) == "2: shut shut"
 }
 
@@ -135,8 +113,8 @@ fn may_hide(bass: Bass, x: F64, y: F64) -> Bool {
 
 // Two points of a door that show, and are in one of the bass's squares or close to another door. If
 // there are none, it's any one that shows.
-fn draw_points(edit rng: random.Rng, tab: BrowserTab, game: Game, door: Int) -> List<(F64, F64)> {
-  var others = leaves_of(tab, game.level), shown = List<(F64, F64)>()
+fn draw_points(edit rng: random.Rng, tab: BrowserTab, game: Game, door: Int) -> List<Spot> {
+  var others = leaves_of(tab, game.level), shown = List<Spot>()
   (leaf, bass) = (others.remove(door), game.position.bass)
   for across in [0.2, 0.8] {
     for along in [0.08, 0.16, 0.3, 0.5, 0.7, 0.84, 0.92] {
@@ -170,8 +148,9 @@ test "in every gig, a door that shows swings or says why not, whatever is beside
   set_time_limit(5m)
   number = each(1..=gigs.size)
   var game = Game(gigs[number - 1].level), rng = random.new(number), tried = 0
-  (is_phone, doors) = (number % 3 == 0, game.level.street.cab.doors)
-  tab = open_on(is_phone, number)
+  hand: Hand = if number % 3 == 0 { :finger } else { :mouse }
+  doors = game.level.street.cab.doors
+  tab = open_gig_for(hand, number)
   :route(route) = advise(game) else panic("there's no way to finish")
 
   // The doors first go through each way of being open and shut.
@@ -179,7 +158,7 @@ test "in every gig, a door that shows swings or says why not, whatever is beside
     for index, door in doors {
       for point in draw_points(edit rng, tab, game, index) {
         tried += 1
-        touch(tab, is_phone, [point])
+        click_at(tab, point, hand: hand)
         var after = copy game
         is_made = after.play(:swing(door)) is :done(_, _)
         expect (point, state(tab)) == (point, state_of(after))
