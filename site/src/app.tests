@@ -6,25 +6,25 @@ import ./helpers/editing { book_from }
 import ./helpers/layout {
   is_inside, shows_every_rider, shows_whole_caption, window_heights, window_widths,
 }
-import ./helpers/playing { click_through, open_gig }
+import ./helpers/playing { Meter, click_through, meter, open_gig }
 import ./helpers/pointing { Hand, open_tab_for }
 
 with test_tabs
 
 test "the buttons move the bass, and the meter counts the moves that are made" {
   tab = open_tab("/")
-  expect tab.texts(css(".meter dd")) == ["0", "6"] and tab.is_disabled("Undo")
+  expect meter(tab) == Meter { moves: 0, par: 6 } and tab.is_disabled("Undo")
   tab.click("Slide right")
   tab.click("Pivot clockwise")
   expect tab.attribute(css(".bass"), "style") == "transform: translate(0px, 300px) rotate(360deg);"
 
   // The open door is in the way of this one.
   tab.click("Slide right")
-  expect tab.texts(css(".meter dd")) == ["2", "6"]
+  expect meter(tab) == Meter { moves: 2, par: 6 }
   tab.click("Undo")
   expect tab.attribute(css(".bass"), "style") == "transform: translate(0px, 300px) rotate(270deg);"
   tab.click("Restart")
-  expect tab.texts(css(".meter dd")) == ["0", "6"]
+  expect meter(tab) == Meter { moves: 0, par: 6 }
 }
 
 test "a door shuts by its button, and opens again by a click on the door itself" {
@@ -63,7 +63,7 @@ test "pointing at a button previews its move, without making it" {
   expect tab.texts(css(".caption > *")) == ["Preview", "Cleo scoots to seat D."]
   expect tab.attribute(css(".chain .ghost"), "transform") == "translate(0 200) rotate(0)"
   expect tab.attribute(css(".arrow.who-cleo"), "transform") == "translate(0 100) rotate(0)"
-  expect tab.texts(css(".meter dd"))[0] == "2" and tab.texts(css(".name small"))[0] == "seat C"
+  expect meter(tab).moves == 2 and tab.texts(css(".name small"))[0] == "seat C"
   tab.hover(css("h1"))
   expect tab.texts(css(".caption > *")) == ["You pivot clockwise."]
 }
@@ -72,7 +72,7 @@ test "a canceled move changes nothing, and shows who had nowhere to go" {
   tab = open_tab("/")
   open_gig(tab, 5)
   click_through(tab, "WW>N")
-  expect tab.texts(css(".caption b")) == ["Canceled"] and tab.texts(css(".meter dd")) == ["3", "11"]
+  expect tab.texts(css(".caption b")) == ["Canceled"] and meter(tab) == Meter { moves: 3, par: 11 }
   expect tab.texts(css(".name small"))
     == ["seat H", "seat D", "seat F", "seat E", "seat C", "seat G", "seat B"]
   expect tab.attribute(css(".protest"), "transform") == "translate(200 136)"

@@ -1,4 +1,5 @@
 import test_tabs { css, open_tab }
+import ./helpers/playing { meter }
 
 with test_tabs
 
@@ -9,11 +10,11 @@ test "a gig can be played by the keyboard alone" {
 
   // The cab has gone, so there's no door to open.
   tab.press("1")
-  expect tab.texts(css(".meter dd"))[0] == "6"
+  expect meter(tab).moves == 6
   tab.press("z")
-  expect tab.count(css(".result")) == 0 and tab.texts(css(".meter dd"))[0] == "5"
+  expect tab.count(css(".result")) == 0 and meter(tab).moves == 5
   tab.press("shift+r")
-  expect tab.texts(css(".meter dd"))[0] == "0"
+  expect meter(tab).moves == 0
 }
 
 test "Shift previews a move for as long as it's held" {
@@ -23,7 +24,7 @@ test "Shift previews a move for as long as it's held" {
   tab.key_up("right")
   expect tab.texts(css(".caption > *")) == ["Preview", "You slide right."]
   tab.key_up("shift")
-  expect not tab.is_visible("Preview") and tab.texts(css(".meter dd"))[0] == "0"
+  expect not tab.is_visible("Preview") and meter(tab).moves == 0
 }
 
 test "keys don't move the bass while the help is open" {
@@ -33,7 +34,7 @@ test "keys don't move the bass while the help is open" {
   tab.press("right")
   tab.press("escape")
   tab.press("down")
-  expect tab.texts(css(".meter dd"))[0] == "1" and tab.is_visible("You slide down.")
+  expect meter(tab).moves == 1 and tab.is_visible("You slide down.")
 }
 
 test "each key moves the bass its own way" {

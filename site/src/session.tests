@@ -1,5 +1,5 @@
 import test_tabs { BrowserTab, becomes_true, css, open_tab, wait }
-import ./helpers/playing { click_through, open_gig, place_of, standing }
+import ./helpers/playing { click_through, meter, open_gig, place_of, standing }
 
 with test_tabs
 
@@ -57,7 +57,7 @@ test "no hint outlasts the position that it was for, whether it was found or sti
 
   wait(5s)
   expect tab.count(css(".caption .hint, .hinted")) == 0 and not tab.is_visible("Thinking…")
-  par = tab.texts(css(".meter dd"))[1]
+  par = meter(tab).par
   expect ask_for_hint(tab).ends_with("You can finish in {par} moves.")
 }
 

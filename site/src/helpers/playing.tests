@@ -43,14 +43,23 @@ pub fn open_gig(tab: BrowserTab, number: Int) {
   tab.click(css(".set-list ol > li:nth-of-type({number}) button"))
 }
 
+pub data Meter { moves: Int, par: Int }
+
+pub fn meter(tab: BrowserTab) -> Meter {
+  figures = tab.texts(css(".meter dd")).map(it => it.to_int() else panic("the meter says {it}"))
+  [moves, par] = figures else panic("the meter has {figures.size} figures")
+  Meter { moves, par }
+}
+
 // The gig's title and its meter, as in "Side Door: 2 of 5".
 pub fn billing(tab: BrowserTab) -> Text {
-  "{tab.texts(css(".billing h2"))[0]}: {tab.texts(css(".meter dd")).join(" of ")}"
+  Meter { moves, par } = meter(tab)
+  "{tab.texts(css(".billing h2"))[0]}: {moves} of {par}"
 }
 
 // The gig's number and the meter's count of moves, as in "Gig 1 of 12: 3".
 pub fn standing(tab: BrowserTab) -> Text {
-  "{tab.texts(css(".billing hgroup p"))[0]}: {tab.texts(css(".meter dd"))[0]}"
+  "{tab.texts(css(".billing hgroup p"))[0]}: {meter(tab).moves}"
 }
 
 // What the open set list says of each gig that's under way, as in "9: 6 moves in".

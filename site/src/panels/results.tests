@@ -1,5 +1,7 @@
 import test_tabs { css, open_blank_tab, open_tab }
-import ../helpers/playing { click_through, gigs_under_way, open_gig, place_of, standing }
+import ../helpers/playing {
+  Meter, click_through, gigs_under_way, meter, open_gig, place_of, standing,
+}
 
 with test_tabs
 
@@ -13,7 +15,7 @@ test "finishing in par earns three stars, and leads to the next gig" {
   expect tab.is_focused("Next gig")
   tab.press("enter")
   expect tab.texts(css(".billing h2")) == ["Scoot Over"]
-    and tab.texts(css(".meter dd")) == ["0", "7"]
+    and meter(tab) == Meter { moves: 0, par: 7 }
 }
 
 test "the best score outlasts a worse try and a reload, which picks up at the next gig" {
@@ -35,7 +37,7 @@ test "picking the gig that's under way keeps its moves" {
   tab = open_tab("/")
   click_through(tab, "E>")
   open_gig(tab, 1)
-  expect tab.texts(css(".meter dd")) == ["2", "6"] and tab.count(css("dialog")) == 0
+  expect meter(tab) == Meter { moves: 2, par: 6 } and tab.count(css("dialog")) == 0
 }
 
 test "the last gig ends at the set list" {

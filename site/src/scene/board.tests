@@ -1,7 +1,7 @@
 import test_tabs { BrowserTab, css, open_tab, wait }
 import ../gigs { gigs }
 import ../helpers/layout { is_inside }
-import ../helpers/playing { click_through, open_gig }
+import ../helpers/playing { click_through, meter, open_gig }
 
 with test_tabs
 
@@ -62,7 +62,7 @@ test "a neck that's poked in at the window isn't drawn through the open sliding 
   open_gig(tab, 11)
   click_through(tab, "W>N")
   wait(2s)
-  expect tab.texts(css(".meter dd"))[0] == "3"
+  expect meter(tab).moves == 3
   expect not tab.bounding_box(css(".leaf")).overlaps(tab.bounding_box(css(".wood")))
 }
 

@@ -1,12 +1,10 @@
 import test_tabs { BrowserTab, css, open_tab, wait }
-import ../helpers/playing { click_through }
+import ../helpers/playing { click_through, meter }
 import ../helpers/pointing { drag, hold, let_go, move_to }
 
 with test_tabs
 
 // In the first gig the bass starts with its middle at (-100, 300), and its neck to the left.
-
-fn moves(tab: BrowserTab) -> Text { tab.texts(css(".meter dd"))[0] }
 
 fn is_drawn_at(tab: BrowserTab, pose: Str) -> Bool {
   tab.attribute(css(".bass"), "style") == "transform: {pose};"
@@ -15,9 +13,9 @@ fn is_drawn_at(tab: BrowserTab, pose: Str) -> Bool {
 test "one drag of the body makes a move for each square, rounding the last" {
   tab = open_tab("/")
   hold(tab, [(-60, 300), (110, 310)])
-  expect moves(tab) == "1" and tab.is_visible("Preview")
+  expect meter(tab).moves == 1 and tab.is_visible("Preview")
   let_go(tab)
-  expect moves(tab) == "2" and is_drawn_at(tab, "translate(100px, 300px) rotate(270deg)")
+  expect meter(tab).moves == 2 and is_drawn_at(tab, "translate(100px, 300px) rotate(270deg)")
 }
 
 test "a short drag previews the move, and letting go puts the bass back" {
@@ -25,7 +23,7 @@ test "a short drag previews the move, and letting go puts the bass back" {
   hold(tab, [(-60, 300), (-30, 300)])
   expect tab.texts(css(".caption > *")) == ["Preview", "You slide right."]
   let_go(tab)
-  expect moves(tab) == "0" and not tab.is_visible("Preview")
+  expect meter(tab).moves == 0 and not tab.is_visible("Preview")
   expect is_drawn_at(tab, "translate(-100px, 300px) rotate(270deg)")
 }
 
@@ -35,24 +33,24 @@ test "the neck pivots the bass when it's swung, and slides it when it's pushed" 
   expect is_drawn_at(tab, "translate(0px, 300px) rotate(270deg)")
 
   drag(tab, [(-110, 300), (-105, 270), (-30, 195)])
-  expect moves(tab) == "2" and is_drawn_at(tab, "translate(0px, 300px) rotate(360deg)")
+  expect meter(tab).moves == 2 and is_drawn_at(tab, "translate(0px, 300px) rotate(360deg)")
 }
 
 test "a drag stops at an obstacle, however far the pointer goes" {
   tab = open_tab("/")
   drag(tab, [(-60, 300), (-60, 50)])
   expect tab.texts(css(".caption > *")) == ["Canceled", "Clunk. The side of the cab is in the way."]
-  expect moves(tab) == "1" and is_drawn_at(tab, "translate(-100px, 200px) rotate(270deg)")
+  expect meter(tab).moves == 1 and is_drawn_at(tab, "translate(-100px, 200px) rotate(270deg)")
 }
 
 test "a second finger neither moves the bass nor lets go of it" {
   tab = open_tab("/")
   hold(tab, [(-60, 300)], hand: :finger)
   drag(tab, [(-200, 300), (-200, 420)], hand: :second_finger)
-  expect moves(tab) == "0"
+  expect meter(tab).moves == 0
   move_to(tab, (20, 300), hand: :finger)
   let_go(tab, hand: :finger)
-  expect moves(tab) == "1" and is_drawn_at(tab, "translate(0px, 300px) rotate(270deg)")
+  expect meter(tab).moves == 1 and is_drawn_at(tab, "translate(0px, 300px) rotate(270deg)")
 }
 
 test "a drag is dropped if Undo moves the bass from under it" {
@@ -62,14 +60,14 @@ test "a drag is dropped if Undo moves the bass from under it" {
   tab.press("z")
   move_to(tab, (260, 300))
   let_go(tab)
-  expect moves(tab) == "0" and is_drawn_at(tab, "translate(-100px, 300px) rotate(270deg)")
+  expect meter(tab).moves == 0 and is_drawn_at(tab, "translate(-100px, 300px) rotate(270deg)")
 }
 
 test "a touch that's interrupted makes no move" {
   tab = open_tab("/")
   hold(tab, [(-60, 300), (20, 300)], hand: :finger)
   tab.cancel_touch()
-  expect moves(tab) == "0" and is_drawn_at(tab, "translate(-100px, 300px) rotate(270deg)")
+  expect meter(tab).moves == 0 and is_drawn_at(tab, "translate(-100px, 300px) rotate(270deg)")
 }
 
 test "swinging the neck on round an obstacle doesn't pivot the bass the other way" {
@@ -78,7 +76,7 @@ test "swinging the neck on round an obstacle doesn't pivot the bass the other wa
 
   // The open door stops a counterclockwise pivot, and nothing stops a clockwise one.
   drag(tab, [(-110, 300), (-105, 330), (0, 410), (110, 310), (108, 280)])
-  expect moves(tab) == "1" and is_drawn_at(tab, "translate(0px, 300px) rotate(270deg)")
+  expect meter(tab).moves == 1 and is_drawn_at(tab, "translate(0px, 300px) rotate(270deg)")
 }
 
 test "a swing of any size does what its button would, once for each quarter turn" {
@@ -105,7 +103,8 @@ test "a swing of any size does what its button would, once for each quarter turn
     let_go(dragged)
     click_through(clicked, button.repeat((degrees + 45) / 90))
     pose = clicked.attribute(css(".bass"), "style")
-    expect (moves(dragged), dragged.attribute(css(".bass"), "style")) == (moves(clicked), pose)
+    expect (meter(dragged).moves, dragged.attribute(css(".bass"), "style"))
+      == (meter(clicked).moves, pose)
   }
 }
 
@@ -116,7 +115,7 @@ test "a drag that was dropped doesn't come back when the game returns to where i
   move_to(tab, (-60, 300))
   tab.press("z")
   let_go(tab)
-  expect moves(tab) == "0" and is_drawn_at(tab, "translate(-100px, 300px) rotate(270deg)")
+  expect meter(tab).moves == 0 and is_drawn_at(tab, "translate(-100px, 300px) rotate(270deg)")
 }
 
 test "once a key has played, undone or restarted, the rest of a drag does nothing" {
@@ -128,10 +127,10 @@ test "once a key has played, undone or restarted, the rest of a drag does nothin
       wait(1s)
       hold(tab, [(-60, 300), (10, 300)])
       for key in keys.words() { tab.press(key) }
-      made = moves(tab)
+      made = meter(tab).moves
       if drags_on { move_to(tab, (160, 300)) }
       let_go(tab)
-      expect (keys, moves(tab)) == (keys, made)
+      expect (keys, meter(tab).moves) == (keys, made)
     }
   }
 }

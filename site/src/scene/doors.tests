@@ -1,7 +1,7 @@
 import random
 import test_tabs { BoundingBox, BrowserTab, css }
 import ../gigs { gigs }
-import ../helpers/playing { click_through, open_gig }
+import ../helpers/playing { click_through, meter, open_gig }
 import ../helpers/pointing { Hand, Spot, click_at, drag, open_tab_for }
 import ../rules/bass { Bass }
 import ../rules/game { Game }
@@ -20,11 +20,10 @@ fn open_gig_for(hand: Hand, number: Int) -> BrowserTab {
   tab
 }
 
-// The meter, and each door, as in "7: open shut".
-fn state(tab: BrowserTab) -> Text {
-  doors =
-    tab.texts(css(".doors button")).map(it => if it.starts_with("Shut") { "open" } else { "shut" })
-  "{tab.texts(css(".meter dd"))[0]}: {doors.join(" ")}"
+// What the buttons say of each door, as in "open shut".
+fn doors_shown(tab: BrowserTab) -> Text {
+  labels = tab.texts(css(".doors button"))
+  labels.map(it => if it.starts_with("Shut") { "open" } else { "shut" }).join(" ")
 }
 
 // The middle of the bass is at (100, 200), and its neck is out of the back door.
@@ -39,15 +38,17 @@ test "a door beside the neck, or shut over it, swings when it's clicked or tappe
   hand = each(Hand.mouse, Hand.finger)
   tab = with_neck_out(hand)
   click_at(tab, (145, 305), hand: hand)
-  expect state(tab) == "8: shut open"
+  expect meter(tab).moves == 8 and doors_shown(tab) == "shut open"
   for x in [70.0, 130.0] {
     click_at(tab, (x, 259), hand: hand)
-    expect state(tab) == "9: open open"
+    expect meter(tab).moves == 9 and doors_shown(tab) == "open open"
     tab.click("Undo")
   }
 
   click_at(tab, (250, 305), hand: hand)
-  expect state(tab) == "9: shut shut" and tab.count(css(".result .earned")) == 3
+  expect meter(tab).moves == 9
+    and doors_shown(tab) == "shut shut"
+    and tab.count(css(".result .earned")) == 3
 }
 
 test "the bass is dragged by any part of its squares, even where a door shows there" {
@@ -56,14 +57,14 @@ test "the bass is dragged by any part of its squares, even where a door shows th
   tab = with_neck_out(hand)
   for (x, y) in [(100.0, 341.0), (130.0, 320.0), (145.0, 305.0)] {
     drag(tab, [(x, y), (x, y + 100.0)], hand: hand)
-    expect state(tab) == "8: open open"
+    expect meter(tab).moves == 8 and doors_shown(tab) == "open open"
     expect tab.attribute(css(".bass"), "style")
       == "transform: translate(100px, 300px) rotate(180deg);"
     tab.click("Undo")
 
     // This one is only a preview.
     drag(tab, [(x, y), (x, y + 30.0), (x, y)], hand: hand)
-    expect state(tab) == "7: open open"
+    expect meter(tab).moves == 7 and doors_shown(tab) == "open open"
   }
 }
 
@@ -72,14 +73,14 @@ test "a click on the neck doesn't swing the door that it hides" {
   tab = with_neck_out(hand)
   click_through(tab, "1")
   click_at(tab, (100, 259), hand: hand)
-  expect state(tab) == "8: shut open"
+  expect meter(tab).moves == 8 and doors_shown(tab) == "shut open"
 }
 
 test "an open door takes a click by its hinge, though the next door is shut beside it" {
   tab = open_gig_for(:mouse, 4)
   click_through(tab, "2")
   click_at(tab, (156, 276))
-  expect state(tab) == "2: shut shut"
+  expect meter(tab).moves == 2 and doors_shown(tab) == "shut shut"
 }
 
 // Where the doors are, in the drawing's units.
@@ -134,14 +135,14 @@ fn draw_points(edit rng: random.Rng, tab: BrowserTab, game: Game, door: Int) -> 
   if crowded.is_empty() { shown[..min(shown.size, 1)] } else { crowded[..min(crowded.size, 2)] }
 }
 
-fn state_of(game: Game) -> Text {
+fn doors_of(game: Game) -> Text {
   doors = game.level.street.cab.doors.map(door => if game.position.open.has(door) {
     "open"
   } else {
     "shut"
   })
 
-  "{game.moves()}: {doors.join(" ")}"
+  doors.join(" ")
 }
 
 test "in every gig, a door that shows swings or says why not, whatever is beside it" {
@@ -161,7 +162,8 @@ test "in every gig, a door that shows swings or says why not, whatever is beside
         click_at(tab, point, hand: hand)
         var after = copy game
         is_made = after.play(:swing(door)) is :done(_, _)
-        expect (point, state(tab)) == (point, state_of(after))
+        expect (point, meter(tab).moves, doors_shown(tab))
+          == (point, after.moves(), doors_of(after))
         expect tab.has_text(css(".caption"), "Canceled") == not is_made
 
         // Asking for a hint clears a refusal from the caption.
