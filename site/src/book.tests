@@ -1,12 +1,12 @@
 // README.md's rules for booked gigs, over again, for two tabs and two puzzles. Puzzle 0 is Side
-// Door, and puzzle 1 has its bass a square farther from the cab.
+// Door, and puzzle 1 has its bass a square farther from the cab. Storage never fills here, as it
+// does in full_storage.tests.
 import random
 import test_tabs { BrowserTab, css, open_tab }
-import ./booking/link { id_for }
 import ./booking/samples { side_door }
-import ./helpers/booked_gigs { choose, delete, follow, link_to, open_set_list, reload, your_gigs }
+import ./helpers/booked_gigs { choose, delete, follow, link_to, reload, your_gigs }
 import ./helpers/editing { save_draft }
-import ./helpers/playing { click_through, open_gig, standing }
+import ./helpers/playing { click_through, standing }
 
 with test_tabs
 
@@ -157,115 +157,4 @@ test "two tabs that book, edit, delete and play keep what a plain model says" {
   }
 
   expect has_scored
-}
-
-// The same again for storage that fills and empties, with three puzzles. Each has its bass a square
-// farther right, and its own par. `played` has those with a best and some moves.
-const pars = [5, 6, 7]
-
-data PlainShelf {
-  saved: Map<Int, Text> = Map(),
-  unsaved: List<Map<Int, Text>> = [Map(), Map()],
-  played: Set<Int> = Set(),
-  is_full: Bool = false,
-}
-
-fn shifted(puzzle: Int, title: Str) -> Booking {
-  var booking = Booking { ..side_door(), title }
-  booking.puzzle.bass.middle.x += puzzle
-  booking
-}
-
-// With no tab, it's what a reload would find.
-fn PlainShelf.title(self, which: Int?, puzzle: Int) -> Text? {
-  if which is some(tab) and @unsaved[tab].get(puzzle) is some(title) { return title }
-  @saved.get(puzzle)
-}
-
-fn PlainShelf.listing(self, which: Int?) -> List<Text> {
-  [0, 1, 2]
-    .filter_map(puzzle => {
-      (title, par) = (try @title(which, puzzle), pars[puzzle])
-      if @played.has(puzzle) {
-        "{title}, Best 9 · Par {par}, 2 moves in"
-      } else {
-        "{title}, Par {par}"
-      }
-    })
-    .sorted()
-}
-
-fn PlainShelf.put(edit self, which: Int, puzzle: Int, title: Text) {
-  _ = @unsaved[which].swap_remove(puzzle)
-  if @is_full { @unsaved[which][puzzle] = title } else { @saved[puzzle] = title }
-}
-
-fn PlainShelf.delete(edit self, which: Int, puzzle: Int) {
-  _ = @unsaved[which].swap_remove(puzzle)
-  _ = @saved.swap_remove(puzzle)
-  _ = @played.swap_remove(puzzle)
-}
-
-fn PlainShelf.admit(edit self, which: Int, puzzle: Int, title: Text, replaces: Int?) {
-  if @title(which, puzzle) is some(double) and puzzle != replaces {
-    if @unsaved[which].has(puzzle) { @put(which, puzzle, double) }
-    return
-  }
-
-  if replaces is some(earlier) and earlier != puzzle {
-    if @is_full { _ = @unsaved[which].swap_remove(earlier) } else { @delete(which, earlier) }
-  }
-
-  @put(which, puzzle, title)
-}
-
-fn row_of(tab: BrowserTab, puzzle: Int) -> Int {
-  open_set_list(tab)
-  row = tab.texts(css(".your-gigs .ticket")).find_where(row => row.contains("Par {pars[puzzle]}"))
-  1 + (row else panic("puzzle {puzzle} isn't listed"))
-}
-
-test "however storage fills, a gig stays saved until it's deleted or its replacement is saved" {
-  set_time_limit(5m)
-  (tabs, witness) = ([open_tab("/"), open_tab("/")], open_tab("/"))
-  var rng = random.new(each(0..12)), plain = PlainShelf {}, which = 0
-  ids = [0, 1].map(puzzle => id_for(shifted(puzzle, "").puzzle))
-  for puzzle, id in ids {
-    follow(witness, link_to(shifted(puzzle, "Mine")))
-    witness.store(:local, "moves/{id}", "11")
-    plain.saved[puzzle] = "Mine"
-    _ = plain.played.add(puzzle)
-  }
-
-  witness.store(:local, "scores", "\{\"best\":\{\"{ids[0]}\":9,\"{ids[1]}\":9}}")
-  open_gig(witness, 1)
-  for tab in tabs { reload(tab) }
-  for step in 0..16 {
-    if rng.below(5) == 0 { which = 1 - which }
-    plain.is_full = rng.below(4) > 0
-    (tab, puzzle, title) = (tabs[which], rng.below(3), "Take {step}")
-    tab.set_storage_full(plain.is_full)
-    if plain.title(which, puzzle) is none {
-      follow(tab, link_to(shifted(puzzle, title)))
-      plain.admit(which, puzzle, title, none)
-    } else if rng.below(8) == 0 {
-      // A full browser lets the scores shrink, but the test's full storage refuses even that.
-      if plain.played.has(puzzle) { tab.set_storage_full(false) }
-      delete(tab, row_of(tab, puzzle))
-      plain.delete(which, puzzle)
-    } else {
-      next = rng.below(3)
-      choose(tab, row_of(tab, puzzle), "Edit")
-      tab.type("Title", title)
-      for _ in puzzle..next { tab.click("Move the bass right") }
-      for _ in next..puzzle { tab.click("Move the bass left") }
-      save_draft(tab)
-      plain.admit(which, next, title, puzzle)
-    }
-
-    // The set list would count the moves on this tab's board, and not those that are kept.
-    open_gig(tab, 1)
-    expect your_gigs(witness).sorted() == plain.listing(none)
-    expect your_gigs(tab).sorted() == plain.listing(which)
-  }
 }
