@@ -3,7 +3,9 @@ import ./booking/puzzle { Booking }
 import ./booking/samples { fullest, side_door }
 import ./helpers/booked_gigs { await_pars, choose, follow, link_to, open_set_list }
 import ./helpers/editing { book_from }
-import ./helpers/layout { is_inside, shows_every_rider, shows_whole_caption, window_heights, window_widths }
+import ./helpers/layout {
+  is_inside, shows_every_rider, shows_whole_caption, window_heights, window_widths,
+}
 import ./helpers/playing { Meter, click_through, meter, open_gig }
 import ./helpers/pointing { Hand, open_tab_for }
 

@@ -5,10 +5,71 @@ import ./booking/link { id_for }
 import ./booking/puzzle { Booking }
 import ./booking/samples { side_door }
 import ./helpers/booked_gigs { choose, delete, follow, link_to, open_set_list, reload, your_gigs }
-import ./helpers/editing { save_draft }
-import ./helpers/playing { open_gig }
+import ./helpers/editing { book_from, save_draft }
+import ./helpers/playing { billing, click_through, gigs_under_way, meter, open_gig }
 
 with test_tabs
+
+const gig_warning = "Storage is full, so this gig isn't saved."
+const moves_warning = "Your moves can't be saved, so a reload will lose them."
+
+fn warnings(tab: BrowserTab) -> List<Text> { tab.texts(css(".unsaved")) }
+
+test "the warning about moves stays until every gig's moves have been saved" {
+  tab = open_tab("/")
+  tab.set_storage_full(true)
+  click_through(tab, "E>N")
+  open_gig(tab, 2)
+  click_through(tab, "W>")
+  tab.set_storage_full(false)
+  click_through(tab, "N")
+  expect warnings(tab) == [moves_warning]
+  open_gig(tab, 1)
+  expect meter(tab).moves == 3
+  click_through(tab, "N")
+  expect warnings(tab) == []
+  reload(tab)
+  open_set_list(tab)
+  expect gigs_under_way(tab) == ["1: 4 moves in", "2: 3 moves in"]
+}
+
+// "Mine" is a copy of gig 1, with 2 moves in. Storage is full, and has neither.
+fn with_unsaved_gig() -> BrowserTab {
+  tab = open_tab("/")
+  tab.set_storage_full(true)
+  book_from(tab, 1)
+  tab.type("Title", "Mine")
+  save_draft(tab)
+  click_through(tab, "E>")
+  expect warnings(tab) == [gig_warning]
+  tab
+}
+
+test "once there's room, a new title saves an unsaved gig, and the next move saves its moves" {
+  tab = with_unsaved_gig()
+  tab.set_storage_full(false)
+  choose(tab, 1, "Edit")
+  tab.type("Title", "Kept")
+  save_draft(tab)
+  expect meter(tab).moves == 2 and warnings(tab) == [moves_warning]
+  click_through(tab, "N")
+  expect warnings(tab) == []
+  reload(tab)
+  expect billing(tab) == "Kept: 3 of 6" and your_gigs(tab) == ["Kept, Par 6, 3 moves in"]
+}
+
+test "an unsaved gig is replaced by its edit, and its moves go with it" {
+  tab = with_unsaved_gig()
+  for (button, listed) in [("down", "Mine, Par 7"), ("up", "Mine, Par 6")] {
+    choose(tab, 1, "Edit")
+    tab.click("Move the bass {button}")
+    save_draft(tab)
+    expect your_gigs(tab) == [listed] and meter(tab).moves == 0
+  }
+
+  reload(tab)
+  expect your_gigs(tab) == []
+}
 
 // The rest of this file is those rules over again, for two tabs and three gigs. Each gig is known
 // by its shift, which is how many squares farther right its bass is than Side Door's. That gives

@@ -207,6 +207,14 @@ test "typing the name of a bag's seat trades only with that bag" {
   expect remarks(tab) == ["Cleo and the cat traded places."]
 }
 
+test "typing the name of a place on the floor trades only with the bag that's there" {
+  tab = open_tab("/")
+  book_from(tab, 12)
+  type_keys(tab, "Cat's start", "Floor by C")
+  expect starts(tab) == "H G B D E I F A C Floor by C" and par_shown(tab) == "Par 7"
+  expect remarks(tab) == ["The cat and the cake traded places."]
+}
+
 test "a trade stays settled though the change that settled it is taken back" {
   tab = open_tab("/")
   book_from(tab, 11)

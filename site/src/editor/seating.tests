@@ -164,6 +164,43 @@ test "nobody is dropped at the wheel, and no person ends up on the floor, and th
   expect remarks(tab) == ["The cat and the cake traded places."] and rider_at(tab, :cake) == (0, 0)
 }
 
+const traded = "The cat and the cake traded places."
+const refusal = "Cleo can't start in the driver's seat."
+const no_room = "This cab has no room for Junior and the cat."
+
+test "a refusal follows what was said of the last change, and the next change clears both" {
+  set_time_limit(120s)
+  tab = open_tab("/")
+  book_from(tab, 12)
+  drag(tab, [(0, 0), (100, 100)])
+  drag(tab, [(200, 200), (300, 0)])
+  expect remarks(tab) == [traded, refusal]
+  drag(tab, [(200, 200), (220, 220)])
+  expect remarks(tab) == [traded]
+  tab.click("Checker")
+  expect remarks(tab) == [no_room]
+  drag(tab, [(200, 200), (200, 0)])
+  expect remarks(tab) == [no_room, refusal]
+  tab.type("Title", "Late Set")
+  expect remarks(tab) == []
+}
+
+test "a button that changes nothing leaves only a trade said, and a drop in place clears a refusal" {
+  set_time_limit(120s)
+  tab = open_tab("/")
+  book_from(tab, 12)
+  drag(tab, [(0, 0), (100, 100)])
+  drag(tab, [(200, 200), (300, 0)])
+  tab.click("Van")
+  expect remarks(tab) == [traded]
+  tab.click("Checker")
+  drag(tab, [(200, 200), (200, 0)])
+  drag(tab, [(200, 200), (220, 220)])
+  expect remarks(tab) == [no_room]
+  tab.click("Checker")
+  expect remarks(tab) == []
+}
+
 test "a drag that's interrupted changes nothing, and the next one works" {
   set_time_limit(120s)
   tab = open_tab("/")

@@ -1,6 +1,6 @@
 import test_tabs { BrowserTab, css, open_tab }
 import ../helpers/editing { book_from, par_shown, remarks }
-import ../helpers/pointing { drag, move_to }
+import ../helpers/pointing { Spot, drag, hold, let_go, move_to }
 
 with test_tabs
 
@@ -55,4 +55,23 @@ test "the bass and the furniture can be dragged, by a mouse or a finger" {
   tab.resize(375, 667)
   drag(tab, [(300, 200), (-110, 0)], hand: :finger)
   expect placed(tab) == "translate(200 400) rotate(270), translate(-100 208)"
+}
+
+// Drags from a point of the picture to one of the window.
+fn drag_out(tab: BrowserTab, from: Spot, x: F64, y: F64) {
+  hold(tab, [from])
+  tab.point_at(css("html"), x, y)
+  let_go(tab)
+}
+
+test "what's dragged out of the picture ends on the nearest part of the sidewalk" {
+  tab = open_tab("/")
+  tab.resize(1366, 768)
+  book_from(tab, 1)
+  drag_out(tab, (-100, 300), 1365, 767)
+  expect placed(tab) == "translate(300 400) rotate(270), translate(300 208)"
+  expect par_shown(tab) == "Par 9"
+  drag_out(tab, (300, 200), 0, 0)
+  expect placed(tab) == "translate(300 400) rotate(270), translate(-200 208)"
+  expect par_shown(tab) == "Par 9"
 }

@@ -1,7 +1,9 @@
 import test_tabs { BrowserTab, css, open_tab }
 import ../booking/link { code_for, id_for }
 import ../booking/samples { copy_of, side_door, spot }
-import ../helpers/booked_gigs { await_pars, choose, delete, follow, link_to, notices, open_set_list, reload, your_gigs }
+import ../helpers/booked_gigs {
+  await_pars, choose, delete, follow, link_to, notices, open_set_list, reload, your_gigs,
+}
 import ../helpers/playing { billing, click_through, open_gig, standing }
 
 with test_tabs

@@ -1,5 +1,7 @@
 import test_tabs { css, open_blank_tab, open_tab }
-import ../helpers/playing { Meter, click_through, gigs_under_way, meter, open_gig, place_of, standing }
+import ../helpers/playing {
+  Meter, click_through, gigs_under_way, meter, open_gig, place_of, standing,
+}
 
 with test_tabs
 

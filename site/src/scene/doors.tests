@@ -2,7 +2,7 @@ import random
 import test_tabs { BoundingBox, BrowserTab, css }
 import ../gigs { gigs }
 import ../helpers/playing { click_through, meter, open_gig }
-import ../helpers/pointing { Hand, Spot, click_at, drag, open_tab_for }
+import ../helpers/pointing { Hand, Spot, click_at, drag, hold, let_go, open_tab_for }
 import ../rules/bass { Bass }
 import ../rules/game { Game }
 import ../rules/level { Level }
@@ -66,6 +66,20 @@ test "the bass is dragged by any part of its squares, even where a door shows th
     drag(tab, [(x, y), (x, y + 30.0), (x, y)], hand: hand)
     expect meter(tab).moves == 7 and doors_shown(tab) == "open open"
   }
+}
+
+test "a press on a door beside the neck swings nothing if a key or an interruption comes first" {
+  tab = with_neck_out(:mouse)
+  hold(tab, [(145, 305)])
+  tab.press("2")
+  let_go(tab)
+  expect meter(tab).moves == 8 and doors_shown(tab) == "open shut"
+  tab.click("Undo")
+  hold(tab, [(145, 305)], hand: :finger)
+  tab.cancel_touch()
+  expect meter(tab).moves == 7 and doors_shown(tab) == "open open"
+  click_at(tab, (145, 305), hand: :finger)
+  expect meter(tab).moves == 8 and doors_shown(tab) == "shut open"
 }
 
 test "a click on the neck doesn't swing the door that it hides" {
