@@ -6,6 +6,7 @@ import storage
 import ./booking/flaws { booking_flaws }
 import ./booking/link { code_for, id_for, id_prefix, read_code }
 import ./booking/puzzle { Booking }
+import ./shelf
 
 // An older gig has a lower `number`.
 pub data Entry { key id: Text, number: Int, booking: Booking }
@@ -14,27 +15,19 @@ pub data Entry { key id: Text, number: Int, booking: Booking }
 data Stored { number: Int, code: Text }
 Stored is Json { is_saved = true }
 
-var saved = read_all()
-
-// Gigs that the browser wouldn't save. They last until a reload, and each hides any saved gig that
-// has its id.
-var unsaved = Map<Text, Entry>()
+// They're oldest first, and include those that the browser wouldn't save.
+pub var entries = read_all()
 
 live other_tabs = storage.watch(id_prefix, on.outside_change: refresh())
 
-// They're oldest first. Two tabs that book at the same moment may use the same number.
-pub live entries = (
-  @saved.filter(entry => not @unsaved.has(entry.id)) + @unsaved.values()
-).sorted_by(entry => (entry.number, entry.id))
+pub fn find(id: Str?) -> Entry? { @entries.first_where(entry => entry.id == id) }
 
-pub fn find(id: Str) -> Entry? { @entries.first_where(entry => entry.id == id) }
-
-pub fn is_unsaved(id: Str) -> Bool { @unsaved.has(id) }
+pub fn is_unsaved(id: Str) -> Bool { shelf.is_held(id) }
 
 // This asks the browser, since a tab that was asleep may not have heard of a change.
-pub fn still_has(id: Str) -> Bool { is_unsaved(id) or Storage.get(:local, id) is not none }
+pub fn still_has(id: Str) -> Bool { shelf.get(id) is not none }
 
-pub fn refresh() { @saved = read_all() }
+pub fn refresh() { @entries = read_all() }
 
 pub fn next_number() -> Int {
   newest = @entries.last() else return 1
@@ -48,26 +41,33 @@ pub fn put(entry: Entry) -> Bool {
   claim result == (Storage.set(:local, entry.id, _) returned true)
 
   stored = Stored { number: entry.number, code: code_for(entry.booking) }
-  is_saved = Storage.set(:local, entry.id, json.encode(stored))
-  if is_saved { _ = @unsaved.swap_remove(entry.id) } else { @unsaved[entry.id] = entry }
+  is_saved = shelf.save_or_hold(entry.id, json.encode(stored))
   refresh()
   is_saved
 }
 
+// Puts a gig in place of another. A gig that's saved never gives way to one that a reload would
+// lose, so then all that goes is what this tab held of the earlier one, such as a new title.
+pub fn replace(earlier: Str, entry: Entry) {
+  proved require entry.id != earlier
+
+  shelf.drop_held(earlier)
+  if put(entry) { remove(earlier) }
+}
+
+// A saved gig is removed only by `replace`, or once the player has said so. app.stet claims that.
 pub fn remove(id: Str) {
-  _ = Storage.set(:local, id, none)
-  remove_unsaved(id)
+  shelf.remove(id)
   refresh()
 }
 
-pub fn remove_unsaved(id: Str) { _ = @unsaved.swap_remove(id) }
-
+// Two tabs that book at the same moment may use the same number.
 fn read_all() -> List<Entry> {
-  Storage.keys(:local).filter(key => key.starts_with(id_prefix)).filter_map(key => read_entry(key))
+  shelf.keys_under(id_prefix).filter_map(read_entry).sorted_by(entry => (entry.number, entry.id))
 }
 
 fn read_entry(id: Str) -> Entry? {
-  stored = try json.try_decode<Stored>(try Storage.get(:local, id))
+  stored = try json.try_decode<Stored>(try shelf.get(id))
   booking = try read_code(stored.code)
   if not booking_flaws(booking).is_empty() or id_for(booking.puzzle) != id { return none }
   Entry { id, number: stored.number, booking }

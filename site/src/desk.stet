@@ -18,7 +18,7 @@ import ./words { flaw_text }
 const link_prefix = "gig="
 
 // A gig from the book, which opens once its par is known.
-var wanted: Booking? = book.find(progress.on_screen_id() else "")?.booking
+var wanted: Booking? = book.find(progress.on_screen_id())?.booking
 
 // This goes up with each gig that's admitted, which closes any dialog over the board.
 pub var admissions = 0
@@ -104,7 +104,7 @@ pub fn admit(title: Str, playable: Playable, replaces: Text? = none) -> Text? {
   @admissions += 1
   book.refresh()
   id = id_for(playable.puzzle)
-  (same, replaced) = (book.find(id), book.find(replaces else ""))
+  (same, replaced) = (book.find(id), book.find(replaces))
   if same is some(double) and id != replaces {
     open_double(double, playable)
     return "You already have this gig, as “{double.booking.title}”."
@@ -113,11 +113,12 @@ pub fn admit(title: Str, playable: Playable, replaces: Text? = none) -> Text? {
   // A damaged gig may have left a score or some moves behind.
   if same is none { progress.forget(id) }
   booking = Booking { title, puzzle: playable.puzzle }
-  is_saved = book.put(Entry { id, number: replaced?.number else book.next_number(), booking })
-
-  // A gig that's saved never gives way to one that a reload would lose.
+  entry = Entry { id, number: replaced?.number else book.next_number(), booking }
   if replaced is some(earlier) and earlier.id != id {
-    if is_saved { discard(earlier.id) } else { discard_unsaved(earlier.id) }
+    book.replace(earlier.id, entry)
+    if not book.still_has(earlier.id) { progress.forget(earlier.id) }
+  } else {
+    _ = book.put(entry)
   }
 
   gig = gig_of(title, playable)
@@ -140,19 +141,9 @@ pub action ask_to_delete(entry: Entry) {
     is_destructive: true,
   )
   if not is_sure { return }
-  discard(entry.id)
+  book.remove(entry.id)
+  progress.forget(entry.id)
   if session.gig.id() == entry.id { session.start(progress.first_unfinished()) }
-}
-
-fn discard(id: Str) {
-  book.remove(id)
-  progress.forget(id)
-}
-
-// If the browser has this gig too, perhaps under an earlier title, that one stays.
-fn discard_unsaved(id: Str) {
-  book.remove_unsaved(id)
-  if not book.still_has(id) { progress.forget(id) }
 }
 
 pub fn gig_of(title: Str, playable: Playable) -> Gig {

@@ -6,16 +6,16 @@ import ./gigs { Gig, gigs }
 import ./rules/game { Game }
 import ./rules/scores { Scores, stars }
 import ./rules/shorthand { resume, spell }
+import ./shelf
 
 // This has the id of the gig on the screen, unless that's just been finished.
 const on_screen_key = "gig"
 
+const moves_prefix = "moves/"
+
 live saved = storage.slot("scores", Scores {})
 
-// Moves that the browser wouldn't save, by their gig's id. They last until a reload.
-var unsaved = Map<Text, Text>()
-
-pub live has_unsaved_moves = not @unsaved.is_empty()
+pub live has_unsaved_moves = shelf.holds_any_under(moves_prefix)
 
 pub live total_stars = gigs.sum(gig => stars_for(gig))
 
@@ -39,28 +39,19 @@ fn is_gone(gig: Gig) -> Bool { gig.booked_as is some(id) and not book.still_has(
 // Removes a booked gig's best score and its moves.
 pub fn forget(id: Str) {
   if @saved.value.best.has(id) { @saved.change(it => it.forget(id)) }
-  _ = Storage.set(:local, moves_key(id), none)
-  _ = @unsaved.swap_remove(id)
+  shelf.remove(moves_key(id))
 }
 
 // Each gig has a key of its own, so that neither damage nor another tab's save can touch the rest.
-pub fn moves_key(id: Str) -> Text { "moves/{id}" }
+pub fn moves_key(id: Str) -> Text { "{moves_prefix}{id}" }
 
-pub fn kept_game(gig: Gig) -> Game {
-  if @unsaved.get(gig.id()) is some(letters) { return resume(gig.level, letters) }
-  resume(gig.level, Storage.get(:local, moves_key(gig.id())) else "")
-}
+pub fn kept_game(gig: Gig) -> Game { resume(gig.level, shelf.get(moves_key(gig.id())) else "") }
 
 // This replaces what any tab has kept of the gig, so it's only for a game that has just changed.
 pub fn keep(gig: Gig, game: Game) {
   if is_gone(gig) { return }
   letters = if game.is_won() { "" } else { spell(game) }
-  if Storage.set(:local, moves_key(gig.id()), if letters.is_empty() { none } else { letters }) {
-    _ = @unsaved.swap_remove(gig.id())
-  } else {
-    @unsaved[gig.id()] = letters
-  }
-
+  _ = shelf.save_or_hold(moves_key(gig.id()), if letters.is_empty() { none } else { letters })
   note_on_screen(gig, game)
 }
 
