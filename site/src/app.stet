@@ -7,6 +7,8 @@ import ./draft
 import ./editor/editor { Editor }
 import ./gigs { gigs }
 import ./keys
+import ./link_follower  // Its task starts with the page.
+import ./opening
 import ./panels/caption { Caption }
 import ./panels/controls { Controls }
 import ./panels/help { Help }
@@ -30,7 +32,7 @@ claim before book.remove(id) {
   dialog.confirm returned true or any book.put(entry) returned true { entry.id != id }
 }
 
-live shows_board = draft.current is none and desk.awaited is none
+live shows_board = draft.current is none and opening.awaited is none
 
 view Page() {
   <div
@@ -40,10 +42,10 @@ view Page() {
   >
     if draft.current is some(shown) {
       <Editor shown={shown}/>
-    } else if desk.awaited is some(title) {
+    } else if opening.awaited is some(title) {
       <Waiting title={title}/>
     } else {
-      <Playing key={desk.admissions}/>
+      <Playing key={opening.admissions}/>
     }
     <dialog.ConfirmDialog/>
     <toasts.ToastList/>

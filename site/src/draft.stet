@@ -11,10 +11,12 @@ import ./booking/puzzle { Booking, Model, Puzzle }
 import ./booking/reseat { reseat }
 import ./desk
 import ./gigs { Gig }
+import ./opening
 import ./pars
 import ./rules/bass { Bass }
 import ./rules/cast { Place, Rider, Who }
 import ./rules/grid { Cell }
+import ./words { double_text }
 
 const draft_key = "draft"
 
@@ -127,10 +129,9 @@ pub fn move_rider(who: Who, to: Place) {
 pub fn save() {
   playable = @ready else return
   Draft { booking, replaces } = copy (@current else return)
-  if desk.admit(booking.title, playable, replaces: replaces) is some(notice) {
-    toasts.show(notice, duration: 10s)
-  }
-
+  admission = desk.admit(booking.title, playable, replaces: replaces)
+  opening.open_admitted(admission)
+  if admission is :double(gig) { toasts.show(double_text(gig.title), duration: 10s) }
   close()
 }
 

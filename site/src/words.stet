@@ -172,6 +172,8 @@ pub fn trade_text(mover: Who, partner: Who) -> Text {
   "{subject(mover)} and {mention(partner)} traded places."
 }
 
+pub fn double_text(title: Str) -> Text { "You already have this gig, as “{title}”." }
+
 pub fn window_name(model: Model, window: Window) -> Text {
   if model.door_with(window) is some(door) { return "In the {door.name}" }
   side = if window.side is :north { "Far side" } else { "Curb side" }

@@ -1,9 +1,12 @@
 // The part of the set list that has the player's own gigs.
 import icons { Icon }
 import widgets/toasts
+import ../address
 import ../book { Entry }
+import ../booking/par { gig_of }
 import ../desk
 import ../draft
+import ../opening
 import ../pars
 import ../session
 import ./results { Ticket, Unrated }
@@ -37,25 +40,20 @@ view Booked(entry: Entry, on.close) {
   action copy_link() {
     skip if running
 
-    link = desk.full_link(entry.booking)
+    link = address.full_link(entry.booking)
     @uncopied = if await Clipboard.write(link) { none } else { link }
     if @uncopied is none { toasts.show("The link is copied.", kind: :success) }
   }
 
   <li>
     if @rating is some(:playable(playable)) {
-      <Ticket
-        key={entry.id}
-        name={@title}
-        gig={desk.gig_of(@title, playable)}
-        on.pick={on.close()}
-      />
+      <Ticket key={entry.id} name={@title} gig={gig_of(@title, playable)} on.pick={on.close()}/>
     } else {
       <Unrated
         title={@title}
         is_pending={@rating is none}
         on.pick={
-          desk.open(entry.booking)
+          opening.open_when_rated(entry.booking)
           on.close()
         }
       />
