@@ -1,13 +1,15 @@
 // The gig that's in the editor. It's kept for this tab alone, so two tabs can each have one.
 import json { Json }
 import page { Storage }
+import extra/sortable
 import widgets/toasts
 import ./book { Entry }
-import ./booking/changes { bass_within, free_start, in_cab, nearest_in }
+import ./booking/changes { bass_within, free_start, in_cab, nearest_in, without }
 import ./booking/flaws { Flaw, booking_flaws, puzzle_flaws }
 import ./booking/link { code_for, id_for, read_code }
 import ./booking/par { Playable }
-import ./booking/puzzle { Booking, Model, Puzzle }
+import ./booking/puzzle { Booking, Model, Puzzle, Window }
+import ./booking/report { Effect, Report }
 import ./booking/reseat { reseat }
 import ./desk
 import ./gigs { Gig }
@@ -36,14 +38,7 @@ pub var is_unsaved = false
 // This goes up with each change to the puzzle, even one that takes back the last.
 pub var revision = 0
 
-// Whoever the latest change left out, because the new cab had no room for them.
-pub var left_out = List<Who>()
-
-// The two who traded places in the latest change, with the one who was moved first.
-pub var traded: (Who, Who)? = none
-
-// If the latest drop in the cabin was refused, who it would have put where.
-pub var misplaced: (Who, Place)? = none
+pub var report = Report {}
 
 // The draft's puzzle and its par, if it can be saved.
 pub live ready: Playable? = if @current?.booking is some(booking)
@@ -73,56 +68,53 @@ pub fn set_title(title: Str) {
   keep(next)
 }
 
-pub fn set_puzzle(take puzzle: Puzzle) {
-  var next = @current else return
-  next.booking.puzzle = puzzle
-  keep(next)
-}
-
 pub fn change_cab(model: Model) {
   before = copy (@current else return).booking.puzzle
   after = in_cab(before, model)
-  set_puzzle(after)
   aboard = after.riders.map(rider => rider.who)
-  @left_out = before.riders.map(rider => rider.who).filter(who => not aboard.has(who))
+  left_out = before.riders.map(rider => rider.who).filter(who => not aboard.has(who))
+  set_puzzle(after, :left_out(left_out))
 }
+
+pub fn set_window(window: Window) { change_puzzle(puzzle => puzzle.window = window) }
 
 // Neither of these leaves the sidewalk, though they may pass through each other or a door.
 pub fn place_bass(bass: Bass) {
-  var puzzle = (@current else return).booking.puzzle
-  puzzle.bass = bass_within(puzzle.model.sidewalk(), bass)
-  set_puzzle(puzzle)
+  change_puzzle(puzzle => puzzle.bass = bass_within(puzzle.model.sidewalk(), bass))
 }
 
 pub fn place_furniture(cell: Cell) {
-  var puzzle = (@current else return).booking.puzzle
-  puzzle.furniture.cell = nearest_in(puzzle.model.sidewalk(), cell)
-  set_puzzle(puzzle)
+  change_puzzle(puzzle => puzzle.furniture.cell = nearest_in(puzzle.model.sidewalk(), cell))
 }
 
 // They go last on the list, with no choices yet.
 pub fn add_rider(who: Who) {
-  var puzzle = (@current else return).booking.puzzle
-  start = free_start(puzzle, who) else return
-  puzzle.riders.push(Rider { who, start, wishes: [] })
-  set_puzzle(puzzle)
+  change_puzzle(puzzle => if free_start(puzzle, who) is some(start) {
+    puzzle.riders.push(Rider { who, start, wishes: [] })
+  })
 }
 
-pub fn set_rider(changed: Rider) {
-  var puzzle = (@current else return).booking.puzzle
-  puzzle.riders = puzzle.riders.map(rider => if rider.who == changed.who { changed } else { rider })
-  set_puzzle(puzzle)
+pub fn remove_rider(who: Who) { change_puzzle(puzzle => puzzle = without(puzzle, who)) }
+
+pub fn reorder_riders(move: sortable.Move<Who>) {
+  change_puzzle(puzzle => move.apply(edit puzzle.riders, rider => rider.who))
+}
+
+pub fn set_wishes(who: Who, wishes: List<Place>) {
+  change_puzzle(
+    puzzle => for edit rider in puzzle.riders {
+      if rider.who == who { rider.wishes = wishes }
+    }
+  )
 }
 
 pub fn move_rider(who: Who, to: Place) {
   before = copy (@current else return).booking.puzzle
   match reseat(before, before.position_of(who), to) {
-    :moved(after, partner) => {
-      set_puzzle(after)
-      @traded = partner.map(at => (who, before.riders[at].who))
-    }
-    :already_there => @misplaced = none
-    :refused(rider, place) => @misplaced = (rider, place)
+    :moved(after, none) => set_puzzle(after, :changed)
+    :moved(after, some(partner)) => set_puzzle(after, :traded(who, before.riders[partner].who))
+    :already_there => note(:put_back)
+    :refused(rider, place) => note(:refused(rider, place))
   }
 }
 
@@ -137,15 +129,28 @@ pub fn save() {
 
 pub fn close() { keep(none) }
 
-fn keep(next: Draft?) {
-  if next != @current { @traded = none }
+fn change_puzzle(change: fn(edit Puzzle)) {
+  var puzzle = (@current else return).booking.puzzle
+  change(edit puzzle)
+  set_puzzle(puzzle, :changed)
+}
+
+pub fn set_puzzle(take puzzle: Puzzle, effect: Effect) {
+  var next = @current else return
+  next.booking.puzzle = puzzle
+  keep(next, effect: effect)
+}
+
+// Every change to the draft is made here.
+fn keep(next: Draft?, effect: Effect = :changed) {
+  note(if next == @current { :unchanged } else { effect })
   if next?.booking.puzzle != @current?.booking.puzzle { @revision += 1 }
   @current = next
-  @left_out = []
-  @misplaced = none
   text = next.map(it => json.encode(Stored { code: code_for(it.booking), replaces: it.replaces }))
   @is_unsaved = not Storage.set(:session, draft_key, text)
 }
+
+fn note(effect: Effect) { @report = @report.after(effect) }
 
 fn read_draft() -> Draft? {
   stored = try json.try_decode<Stored>(try Storage.get(:session, draft_key))

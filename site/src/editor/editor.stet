@@ -57,10 +57,12 @@ view Remarks(shown: Draft) {
   live warnings = warnings_for(shown)
 
   <p class="remarks" role="status">
-    if draft.traded is some((mover, partner)) { <span>"{trade_text(mover, partner)} "</span> }
+    if draft.report.traded is some((mover, partner)) {
+      <span>"{trade_text(mover, partner)} "</span>
+    }
     for index, flaw in @flaws key index { <span class="flaw">"{flaw} "</span> }
     for warning in @warnings { <span class="warning">"{warning} "</span> }
-    if draft.traded is none and @warnings.is_empty() and @flaws.is_empty() {
+    if draft.report.traded is none and @warnings.is_empty() and @flaws.is_empty() {
       <small class="muted">
         "Drag the riders, the bass or the {@puzzle.furniture.fixture.label} to place them."
       </small>
@@ -70,8 +72,8 @@ view Remarks(shown: Draft) {
 
 fn warnings_for(shown: Draft) -> List<Text> {
   var warnings = List<Text>()
-  if not draft.left_out.is_empty() { warnings.push(no_room_text(draft.left_out)) }
-  if draft.misplaced is some((who, place)) {
+  if not draft.report.left_out.is_empty() { warnings.push(no_room_text(draft.report.left_out)) }
+  if draft.report.misplaced is some((who, place)) {
     warnings.push(flaw_text(shown.booking.puzzle.model.cab(), :wrong_start(who, place)))
   }
 
@@ -106,10 +108,7 @@ view Windows(puzzle: Puzzle) {
 
   <label>
     "Window"
-    <select
-      value={@chosen}
-      on.change={draft.set_puzzle(Puzzle { ..puzzle, window: @windows[value] })}
-    >
+    <select value={@chosen} on.change={draft.set_window(@windows[value])}>
       for index, window in @windows key index {
         <option value="{index}">{window_name(puzzle.model, window)}</option>
       }

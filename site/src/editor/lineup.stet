@@ -2,7 +2,7 @@
 import icons { Icon }
 import extra/sortable { Sortable }
 import widgets/combobox { MultiSelect, Option }
-import ../booking/changes { free_start, without }
+import ../booking/changes { free_start }
 import ../booking/puzzle { Puzzle, most_choices }
 import ../booking/reseat { reseat }
 import ../draft
@@ -11,12 +11,6 @@ import ../scene/figures { Portrait }
 import ../words { choice_name, start_name }
 
 pub view Lineup(puzzle: Puzzle) {
-  fn reorder(move: sortable.Move<Who>) {
-    var next = puzzle
-    move.apply(edit next.riders, rider => rider.who)
-    draft.set_puzzle(next)
-  }
-
   <fieldset class="lineup" tabindex="-1">
     <legend>"Riders"</legend>
     <small class="muted">
@@ -28,7 +22,7 @@ pub view Lineup(puzzle: Puzzle) {
       name={rider => "{rider.who.label}"}
       label="Riders"
       by_handle_only={true}
-      on.move={reorder(value)}
+      on.move={draft.reorder_riders(value)}
     >
       view row(rider) { <Row puzzle={puzzle} rider={rider} key={rider.who}/> }
     </Sortable>
@@ -58,7 +52,7 @@ view Row(puzzle: Puzzle, rider: Rider) {
     <button
       class="ghost icon"
       aria-label="Remove {rider.who.label}"
-      on.click={draft.set_puzzle(without(puzzle, rider.who))}
+      on.click={draft.remove_rider(rider.who)}
     >
       <Icon name={icons.trash_2}/>
     </button>
@@ -105,7 +99,7 @@ view Start(puzzle: Puzzle, rider: Rider) {
   }
 
   fn choose(place: Place) {
-    draft.set_puzzle(@origin)
+    draft.set_puzzle(@origin, :changed)
     draft.move_rider(rider.who, place)
     if edit @walk is some(it) { it.revision = draft.revision }
   }
@@ -141,7 +135,7 @@ view Choices(puzzle: Puzzle, rider: Rider) {
   fn choose(options: [Option]) {
     places = puzzle.choices(rider.who)
     wishes = options.filter_map(option => places.first_where(place => option_for(place) == option))
-    draft.set_rider(Rider { ..rider, wishes })
+    draft.set_wishes(rider.who, wishes)
   }
 
   // The list is short, so `inputmode` keeps a phone's keyboard from covering it.
