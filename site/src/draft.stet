@@ -35,10 +35,14 @@ pub var current: Draft? = read_draft()
 
 pub var is_unsaved = false
 
-// This goes up with each change to the puzzle, even one that takes back the last.
-pub var revision = 0
-
 pub var report = Report {}
+
+// In a row's list of starts, the arrow keys and typing choose each start that they pass, which
+// would shuffle everyone on the way. So each step of such a walk is a move from where it began,
+// until the walk is settled or anything else changes the puzzle.
+data Walk { who: Who, began: Puzzle }
+
+var walk: Walk? = none
 
 // The draft's puzzle and its par, if it can be saved.
 pub live ready: Playable? = if @current?.booking is some(booking)
@@ -108,11 +112,36 @@ pub fn set_wishes(who: Who, wishes: List<Place>) {
   )
 }
 
-pub fn move_rider(who: Who, to: Place) {
-  before = copy (@current else return).booking.puzzle
+pub fn drop_rider(who: Who, to: Place) { move_rider(who, to, none) }
+
+// This is a step of the rider's walk, if they're on one.
+pub fn choose_start(who: Who, to: Place) { move_rider(who, to, walk_of(who)) }
+
+// A walk that's under way goes on.
+pub fn begin_walk(who: Who) {
+  if walk_of(who) is none {
+    @walk = @current.map(it => Walk { who, began: it.booking.puzzle })
+  }
+}
+
+pub fn settle_walk(who: Who) {
+  if walk_of(who) is not none { @walk = none }
+}
+
+pub fn before_walk(who: Who) -> Puzzle? { walk_of(who)?.began }
+
+fn walk_of(who: Who) -> Walk? {
+  if @walk?.who == who { @walk } else { none }
+}
+
+fn move_rider(who: Who, to: Place, step_of: Walk?) {
+  before = step_of?.began else copy (@current else return).booking.puzzle
   match reseat(before, before.position_of(who), to) {
-    :moved(after, none) => set_puzzle(after, :changed)
-    :moved(after, some(partner)) => set_puzzle(after, :traded(who, before.riders[partner].who))
+    :moved(after, partner) => {
+      effect = partner.map(at => Effect.traded(who, before.riders[at].who)) else :changed
+      set_puzzle(after, effect, step_of: step_of)
+    }
+    :already_there if step_of is not none => set_puzzle(before, :changed, step_of: step_of)
     :already_there => note(:put_back)
     :refused(rider, place) => note(:refused(rider, place))
   }
@@ -135,16 +164,17 @@ fn change_puzzle(change: fn(edit Puzzle)) {
   set_puzzle(puzzle, :changed)
 }
 
-pub fn set_puzzle(take puzzle: Puzzle, effect: Effect) {
+fn set_puzzle(take puzzle: Puzzle, effect: Effect, step_of: Walk? = none) {
   var next = @current else return
   next.booking.puzzle = puzzle
-  keep(next, effect: effect)
+  keep(next, effect: effect, step_of: step_of)
 }
 
-// Every change to the draft is made here.
-fn keep(next: Draft?, effect: Effect = :changed) {
+// Every change to the draft is made here. A change to the puzzle ends a walk, unless it's a step of
+// it.
+fn keep(next: Draft?, effect: Effect = :changed, step_of: Walk? = none) {
   note(if next == @current { :unchanged } else { effect })
-  if next?.booking.puzzle != @current?.booking.puzzle { @revision += 1 }
+  if next?.booking.puzzle != @current?.booking.puzzle { @walk = step_of }
   @current = next
   text = next.map(it => json.encode(Stored { code: code_for(it.booking), replaces: it.replaces }))
   @is_unsaved = not Storage.set(:session, draft_key, text)

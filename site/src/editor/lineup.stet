@@ -9,6 +9,7 @@ import ../draft
 import ../rules/cast { Place, Rider, Who }
 import ../scene/figures { Portrait }
 import ../words { choice_name, start_name }
+import ./select_keys { SelectKeys }
 
 pub view Lineup(puzzle: Puzzle) {
   <fieldset class="lineup" tabindex="-1">
@@ -59,57 +60,31 @@ view Row(puzzle: Puzzle, rider: Rider) {
   </div>
 }
 
-// The arrow keys and typing choose each option that they pass, which would shuffle everyone on the
-// way. So each step of a walk is a move from where it began, until anything else changes the
-// puzzle.
-data Walk { began: Puzzle, revision: Int }
-
-// A space opens the list, unless it comes this soon after a character of a name. The page isn't
-// told which it did, so this is Chromium's own limit.
-const typing_pause_ms = 1000.0
-
+// The keys walk through the starts while the list is shut. Opening it or leaving settles the walk.
 view Start(puzzle: Puzzle, rider: Rider) {
-  var walk: Walk? = none
-  var typed_at: F64? = none
-  live origin: Puzzle = if @walk is some(it) and it.revision == draft.revision {
-    it.began
-  } else {
-    puzzle
-  }
-
+  var keys = SelectKeys()
+  live origin: Puzzle = draft.before_walk(rider.who) else puzzle
   live starts = puzzle.model.starts(rider.who)
   live chosen = @starts.find(rider.start) else panic("a start that isn't offered")
 
-  fn note_key(event: KeyEvent) {
-    opens_list = match event.key {
-      "Enter" | "F4" => true
-      "ArrowUp" | "ArrowDown" => event.alt
-      " " => not (@typed_at is some(time) and event.time_stamp - time <= typing_pause_ms)
-      else => false
+  fn press(event: KeyEvent) {
+    match @keys.press(event) {
+      :opens_list => draft.settle_walk(rider.who)
+      :stays_shut => draft.begin_walk(rider.who)
     }
-
-    @walk = if opens_list { none } else { Walk { began: @origin, revision: draft.revision } }
-    is_character = event.key.char_count() == 1 and not (event.ctrl or event.alt or event.meta)
-    if is_character and not opens_list { @typed_at = event.time_stamp }
   }
 
   fn leave() {
-    @walk = none
-    @typed_at = none
-  }
-
-  fn choose(place: Place) {
-    draft.set_puzzle(@origin, :changed)
-    draft.move_rider(rider.who, place)
-    if edit @walk is some(it) { it.revision = draft.revision }
+    draft.settle_walk(rider.who)
+    @keys = SelectKeys()
   }
 
   <select
     aria-label="{rider.who.label}'s start"
     value={@chosen}
-    on.change={choose(@starts[value])}
-    on.keydown={note_key(event)}
-    on.pointerdown={@walk = none}
+    on.change={draft.choose_start(rider.who, @starts[value])}
+    on.keydown={press(event)}
+    on.pointerdown={draft.settle_walk(rider.who)}
     on.blur={leave()}
   >
     for index, place in @starts key index {

@@ -35,7 +35,7 @@ pub view Seating(puzzle: Puzzle, edit lifted: Who?) {
   }
 
   fn drop() {
-    if @lifted is some(who) and @target is some(cell) { draft.move_rider(who, :spot(cell)) }
+    if @lifted is some(who) and @target is some(cell) { draft.drop_rider(who, :spot(cell)) }
     @lifted = none
   }
 
