@@ -3,14 +3,14 @@ import ../booking/puzzle { Puzzle }
 import ../draft
 import ../rules/bass { Bass }
 import ../rules/cast { Who }
-import ../rules/grid { Area, Cell }
+import ../rules/grid { Cell }
 import ../rules/street { Street }
 import ../scene/board { Backdrop }
-import ../scene/carried { pointer_at }
 import ../scene/crowd { StartingCrowd }
 import ../scene/doors { DoorLeaf }
-import ../scene/geometry { Point, bearing, center, square }
+import ../scene/geometry { Point, bearing, cell_nearest, center, square }
 import ../scene/instrument { Body, Neck }
+import ../scene/pointer { pointer_at }
 import ../scene/taxi { Taxi }
 import ./seating { Seating }
 
@@ -73,12 +73,7 @@ view Handle(street: Street, cell: Cell, squares: Int, on.move: Cell) {
     held = @hold else return
     if held.pointer != event.id { return }
     at = (pointer_at(event, street) else return).minus(held.offset)
-    Area { from, to } = street.area
-    target = Cell {
-      x: (at.x / square).round().to_int_clamped(from.x, to.x),
-      y: (at.y / square).round().to_int_clamped(from.y, to.y),
-    }
-
+    target = cell_nearest(at, street.area)
     if target != cell { on.move(target) }
   }
 

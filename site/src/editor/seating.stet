@@ -5,9 +5,9 @@ import ../booking/reseat { reseat }
 import ../draft
 import ../rules/cast { Who }
 import ../rules/grid { Cell }
-import ../scene/carried { in_drawing }
 import ../scene/crowd { StartingRider }
 import ../scene/geometry { Point, cell_at, center, locate, square }
+import ../scene/pointer { in_drawing }
 
 // `lifted` is whoever is being dragged, who is drawn here and not with the crowd.
 pub view Seating(puzzle: Puzzle, edit lifted: Who?) {

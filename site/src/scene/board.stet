@@ -53,6 +53,7 @@ pub view Backdrop(street: Street, children: view(), ...svg) {
     ...
   >
     <Curb street={street}/>
+    // pointer.stet measures this.
     <rect
       id="play-area"
       x={@area.x}

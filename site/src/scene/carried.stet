@@ -1,13 +1,12 @@
 // The bass as the player handles it. It follows a drag, and a move is made each time that it has
 // gone a whole square or a quarter turn. Letting go rounds to the nearer position.
-import page
 import ../rules/cab { Door }
-import ../rules/street { Street }
 import ../session
 import ./doors { door_at }
-import ./geometry { Point, center, frame, square, winding }
+import ./geometry { Point, center, square, winding }
 import ./grip { Grip, Pull }
 import ./instrument { Body, Neck, Silhouette }
+import ./pointer { pointer_at }
 
 // These are parts of a whole motion.
 const preview_from = 0.15
@@ -64,8 +63,6 @@ pub view CarriedBass() {
     class="bass"
     class.held={@held is not none}
     style.transform="translate({@pose.0.x}px, {@pose.0.y}px) rotate({@pose.1}deg)"
-    on.pointerdown={grab(event, none)}
-    on.pointermove={drag(event)}
     on.pointerup={let_go(event, true)}
     on.pointercancel={let_go(event, false)}
   >
@@ -77,7 +74,8 @@ pub view CarriedBass() {
       class.invited={session.game.moves() == 0}
       d="M-20-126q-14 3-26 9m7-12-7 12 13 3M20-126q14 3 26 9m-7-12 7 12-13 3"
     />
-    // The bass is grabbed anywhere in its squares, but it only hides a door with its own shape.
+    // A press lands on just one of these two. The bass is grabbed anywhere in its squares, but it
+    // only hides a door with its own shape.
     <rect
       class="handle"
       x="-50"
@@ -88,8 +86,9 @@ pub view CarriedBass() {
         event,
         door_at(session.game.level.street.cab, event.client_x, event.client_y),
       )}
+      on.pointermove={drag(event)}
     />
-    <Silhouette class="shape"/>
+    <Silhouette class="shape" on.pointerdown={grab(event, none)} on.pointermove={drag(event)}/>
   </g>
 }
 
@@ -120,17 +119,4 @@ fn leaning(tug: Pull?) -> (Point, F64) {
     :pivot(:clockwise) => (at, degrees + amount * 90.0)
     :pivot(:counterclockwise) => (at, degrees - amount * 90.0)
   }
-}
-
-// Where the pointer is, in the drawing of this street.
-pub fn pointer_at(event: PointerEvent, street: Street) -> Point? {
-  in_drawing(event.client_x, event.client_y, street)
-}
-
-// The same for any point of the window.
-pub fn in_drawing(x: F64, y: F64, street: Street) -> Point? {
-  box = try page.rect("#play-area")
-  area = frame(street.area)
-  scale = area.width / box.width
-  Point { x: area.x + (x - box.x) * scale, y: area.y + (y - box.y) * scale }
 }

@@ -28,6 +28,9 @@ pub view Sill(door: Door) {
   </DoorFrame>
 }
 
+// These are all the parts of a DoorLeaf that take a click. `door_at` finds them by these classes.
+const clickable_parts = [".reach", ".leaf", ".window"]
+
 pub view DoorLeaf(door: Door, street: Street, is_open: Bool, ...g) {
   width = door_width(door)
 
@@ -42,7 +45,8 @@ pub view DoorLeaf(door: Door, street: Street, is_open: Bool, ...g) {
         class.rearmost={door.cell.x == 0}
         ...
       >
-        // This stops short of the door's tip, where it would cover the hinge of the next door.
+        // `door_at` knows only the parts whose classes are in `clickable_parts`. The reach stops
+        // short of the door's tip, where it would cover the hinge of the next door.
         <rect class="reach" x={16.0 - width} y="-20" width={width - 16.0} height="44"/>
         <rect class="leaf" x={2.0 - width} y="-9" width={width - 4.0} height="18" rx="6"/>
         if door.fills(street.window) {
@@ -60,7 +64,7 @@ pub view DoorLeaf(door: Door, street: Street, is_open: Bool, ...g) {
 // it.
 pub fn door_at(cab: Cab, x: F64, y: F64) -> Door? {
   pixel = page.Rect { x: x - 0.5, y: y - 0.5, width: 1.0, height: 1.0 }
-  cab.doors.last_where(door => [".reach", ".leaf", ".window"].any(part => {
+  cab.doors.last_where(door => clickable_parts.any(part => {
     page.rect("[data-door='{door.name}'] {part}") is some(box) and box.overlaps(pixel)
   }))
 }
@@ -75,6 +79,7 @@ pub view SideWindow(street: Street) {
   <g transform="translate({at.x} {at.y}) rotate({degrees}) translate(0 {outward})"><OpenWindow/></g>
 }
 
+// In a door, this is one of the `clickable_parts`.
 view OpenWindow() {
   <g class="window">
     <rect x="-38" y="-10" width="76" height="20" rx="4"/>

@@ -17,13 +17,19 @@ pub fn center(cell: Cell) -> Point { Point { x: F64(cell.x) * square, y: F64(cel
 
 // The square of an area that a point is on.
 pub fn cell_at(point: Point, area: Area) -> Cell? {
-  cell = Cell {
-    x: try (point.x / square).round().to_int(),
-    y: try (point.y / square).round().to_int(),
-  }
-
+  cell = Cell { x: try in_squares(point.x).to_int(), y: try in_squares(point.y).to_int() }
   if area.has(cell) { cell } else { none }
 }
+
+// The same, but a point outside the area gets the closest square that's in it.
+pub fn cell_nearest(point: Point, area: Area) -> Cell {
+  Cell {
+    x: in_squares(point.x).to_int_clamped(area.from.x, area.to.x),
+    y: in_squares(point.y).to_int_clamped(area.from.y, area.to.y),
+  }
+}
+
+fn in_squares(length: F64) -> F64 { (length / square).round() }
 
 pub fn midpoint(edge: Edge) -> Point {
   (a, b) = (center(edge.first), center(edge.second))

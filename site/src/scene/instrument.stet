@@ -46,7 +46,8 @@ pub view Neck() {
   />
 }
 
-// The bass's shadow, and the ghost that shows where it would go.
+// The bass's shape. It's the ghost that shows where the bass would go, and it lies unseen over the
+// bass in play, to take the presses on it.
 pub view Silhouette(...g) {
   <g ...>
     <path d={outline}/>
