@@ -12,8 +12,9 @@ import ./opening
 import ./panels/caption { Caption }
 import ./panels/controls { Controls }
 import ./panels/help { Help }
-import ./panels/results { Result, SetList }
+import ./panels/result { Result }
 import ./panels/riders { Riders }
+import ./panels/set_list { SetList }
 import ./panels/waiting { Waiting }
 import ./progress
 import ./rules/scores { Scores }

@@ -9,7 +9,7 @@ import ../draft
 import ../opening
 import ../pars
 import ../session
-import ./results { Ticket, Unrated }
+import ./ticket { Ticket, Unrated }
 
 pub view YourGigs(on.close) {
   <section class="your-gigs" aria-labelledby="your-gigs-title" tabindex="-1">

@@ -1,5 +1,5 @@
-// Where the pointer is in the drawing, in play or in the editor. Both draw on board.stet's Backdrop,
-// whose play area is measured here.
+// Where the pointer is in the drawing, in play or in the editor. Both draw on board.stet's
+// Backdrop, whose play area is measured here.
 import page
 import ../rules/street { Street }
 import ./geometry { Point, frame }
