@@ -14,7 +14,7 @@ import ./booking/reseat { reseat }
 import ./desk
 import ./gigs { Gig }
 import ./opening
-import ./pars
+import ./par_cache
 import ./rules/bass { Bass }
 import ./rules/cast { Place, Rider, Who }
 import ./rules/grid { Cell }
@@ -47,7 +47,7 @@ var walk: Walk? = none
 // The draft's puzzle and its par, if it can be saved.
 pub live ready: Playable? = if @current?.booking is some(booking)
     and booking_flaws(booking).is_empty()
-    and pars.rating_of(booking.puzzle) is some(:playable(playable)) {
+    and par_cache.rating_of(booking.puzzle) is some(:playable(playable)) {
   playable
 } else {
   none
@@ -57,7 +57,7 @@ task find_par {
   restart on @current?.booking.puzzle
 
   puzzle = @current?.booking.puzzle else return
-  if puzzle_flaws(puzzle).is_empty() { _ = await pars.work_out(puzzle) }
+  if puzzle_flaws(puzzle).is_empty() { _ = await par_cache.work_out(puzzle) }
 }
 
 pub fn begin(gig: Gig) {
@@ -185,12 +185,13 @@ fn note(effect: Effect) { @report = @report.after(effect) }
 fn read_draft() -> Draft? {
   stored = try json.try_decode<Stored>(try Storage.get(:session, draft_key))
   booking = try read_code(stored.code)
-  if not puzzle_flaws(booking.puzzle).all(can_be_made) { return none }
+  if not puzzle_flaws(booking.puzzle).all(can_be_shown) { return none }
   Draft { booking, replaces: stored.replaces }
 }
 
-// The editor never offers what would make any other flaw, and couldn't show it.
-fn can_be_made(flaw: Flaw) -> Bool {
+// The flaws that a saved draft may have, since the editor couldn't show any other. It can no longer
+// make a shared start, but an older draft may have one.
+fn can_be_shown(flaw: Flaw) -> Bool {
   flaw is :furniture_in_swing | :bass_on_furniture | :bass_across_door
     or flaw is :shared_start(_, _, _) | :no_choice(_)
 }

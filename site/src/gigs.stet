@@ -9,7 +9,7 @@ import ./rules/street { Fixture, Prop, Street }
 
 // `par` is the fewest moves that will do. `booked_as` is the id of a gig of the player's own.
 pub data Gig {
-  key title: Text,
+  title: Text,
   tip: Text,
   farewell: Text,
   par: Int,
@@ -17,7 +17,8 @@ pub data Gig {
   booked_as: Text? = none,
 }
 
-// Its best score and its moves are saved under this.
+// This tells gigs apart, since they may share a title. A gig's best score and its moves are saved
+// under it.
 pub fn Gig.id(self) -> Text { @booked_as else @title }
 
 pub const gigs: List<Gig> = [

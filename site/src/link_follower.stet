@@ -7,7 +7,7 @@ import ./booking/puzzle { Booking }
 import ./desk
 import ./draft
 import ./opening
-import ./pars
+import ./par_cache
 import ./words { double_text, flaw_text }
 
 // Once a link has been followed it leaves the address, so that a reload doesn't follow it again.
@@ -38,7 +38,7 @@ fn take_in(sent: Booking?) -> Text? {
   }
 
   :playable(playable) =
-    await pars.work_out(booking.puzzle) else return "This link's gig can't be finished."
+    await par_cache.work_out(booking.puzzle) else return "This link's gig can't be finished."
   admission = desk.admit(booking.title, playable)
   opening.open_admitted(admission)
   if admission is :double(gig) { say_of_link(double_text(gig.title), :info, 10s) }

@@ -23,7 +23,7 @@ test "a link adds its gig and opens it, and a reload keeps to the gig on the scr
   expect standing(tab) == "Gig 2 of 12: 0"
 }
 
-test "a booked gig is played by today's rules, and ends at the set list" {
+test "a booked gig is played as the twelve are, and ends at the set list" {
   tab = open_tab("/")
   follow(tab, link_to(side_door()))
   click_through(tab, "<E")

@@ -6,7 +6,7 @@ import ./booking/flaws { booking_flaws }
 import ./booking/par { gig_of }
 import ./booking/puzzle { Booking }
 import ./desk { Admission }
-import ./pars
+import ./par_cache
 import ./progress
 import ./session
 
@@ -30,7 +30,7 @@ task open_wanted {
   restart on @wanted
 
   booking = @wanted else return
-  if await pars.work_out(booking.puzzle) is :playable(playable) {
+  if await par_cache.work_out(booking.puzzle) is :playable(playable) {
     @wanted = none
     session.pick(gig_of(booking.title, playable))
   } else {

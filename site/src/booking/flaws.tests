@@ -18,7 +18,7 @@ expect titled("") == [:no_title] and titled(" \u{a0}") == [:no_title] and titled
 expect titled("🎷".repeat(40)) == [] and titled("x".repeat(41)) == [:long_title]
 expect titled("a\nb") == [:title_of_several_lines]
 
-test "each cab's windows are those that the ticket lists" {
+test "each cab has just the windows that README.md allows it" {
   listed =
     Model.all.map(model => model.windows().map(it => "{it.cell.x}{it.cell.y} {it.side.name}"))
   expect listed.map(windows => windows.join(", ")) == [

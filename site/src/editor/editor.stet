@@ -2,7 +2,7 @@
 import ../booking/flaws { booking_flaws, puzzle_flaws }
 import ../booking/puzzle { Booking, Model, Puzzle }
 import ../draft { Draft }
-import ../pars
+import ../par_cache
 import ../words { flaw_text, no_room_text, trade_text, window_name }
 import ./lineup { Lineup }
 import ./picture { Picture }
@@ -38,7 +38,7 @@ pub view Editor(shown: Draft) {
 }
 
 view Par(puzzle: Puzzle) {
-  live rating = pars.rating_of(puzzle)
+  live rating = par_cache.rating_of(puzzle)
 
   <p class="par" class.found={@rating is some(:playable(_))} role="status">
     match @rating {

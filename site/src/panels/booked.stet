@@ -7,7 +7,7 @@ import ../booking/par { gig_of }
 import ../desk
 import ../draft
 import ../opening
-import ../pars
+import ../par_cache
 import ../session
 import ./ticket { Ticket, Unrated }
 
@@ -30,12 +30,12 @@ pub view YourGigs(on.close) {
 
 view Booked(entry: Entry, on.close) {
   live title = entry.booking.title
-  live rating = pars.rating_of(entry.booking.puzzle)
+  live rating = par_cache.rating_of(entry.booking.puzzle)
 
   // The link, if the browser wouldn't copy it.
   var uncopied: Text? = none
 
-  task find_par { _ = await pars.work_out(entry.booking.puzzle) }
+  task find_par { _ = await par_cache.work_out(entry.booking.puzzle) }
 
   action copy_link() {
     skip if running

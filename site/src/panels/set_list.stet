@@ -16,7 +16,7 @@ pub view SetList(on.close) {
       </button>
     </header>
     <ol>
-      for index, gig in gigs {
+      for index, gig in gigs key gig.id() {
         <li><Ticket name="{index + 1}. {gig.title}" gig={gig} on.pick={on.close()}/></li>
       }
     </ol>

@@ -14,7 +14,7 @@ pub data Prop { fixture: Fixture, key cell: Cell }
 // `window` is the one window that's rolled down. It may be in a door.
 pub data Street { area: Area, cab: Cab, window: Edge, props: List<Prop> = [] }
 
-// What stops the bass, or a door.
+// What stops the bass. A door is stopped only by the bass itself.
 pub type Obstacle = out_of_reach | driver | bodywork | prop(Fixture) | door | window | seatback
 
 pub fn Street.obstacle_in(self, cell: Cell) -> Obstacle? {
