@@ -1,7 +1,27 @@
 import test_tabs { css, open_tab }
-import ./helpers/playing { meter }
+import ./helpers/playing { meter, standing }
 
 with test_tabs
+
+test "README.md's example finishes gig 1, key by key" {
+  tab = open_tab("/")
+  for (key, caption) in [
+    ("right", "You slide right."),
+    ("e", "You pivot clockwise."),
+    ("up", "Cleo scoots to seat D."),
+    ("up", "Otis scoots to seat B."),
+    ("up", "You slide up."),
+    ("1", "The door shuts, and you're off!"),
+  ] {
+    tab.press(key)
+    expect tab.texts(css(".caption")) == [caption]
+  }
+
+  expect tab.texts(css(".score")) == ["6 moves, with a par of 6."]
+  expect tab.count(css(".result .earned")) == 3
+  tab.press("enter")
+  expect standing(tab) == "Gig 2 of 12: 0"
+}
 
 test "a gig can be played by the keyboard alone" {
   tab = open_tab("/")
